@@ -13,6 +13,10 @@ pub type Length = Int where shortest_cue <= it <= last_tick
 pub data Cue<T> { start: Tick, length: Length, what: T }
 pub Cue<T: Json> is Json
 
+pub fn Cue.between<T>(from_second: Int, until_second: Int, take what: T) -> Cue<T> {
+  Cue { start: from_second * second, length: (until_second - from_second) * second, what }
+}
+
 pub fn Cue.end(self) -> Int { @start + @length }
 
 // A change would have made a cue end after the last tick.
@@ -50,7 +54,7 @@ pub fn Schedule.add<T: Copy + Owned>(edit self, cue: Cue<T>) -> Size {
   position = @cues.count(other => other.start <= cue.start)
   var wanted = copy @cues
   wanted.insert(position, cue)
-  self = spaced_out(wanted)
+  self = Schedule.in_order(wanted)
   position
 }
 
@@ -78,7 +82,8 @@ spec fn is_delayed<T>(before: Cue<T>, after: Cue<T>) -> Bool {
     and identical(after.what, before.what)
 }
 
-fn spaced_out<T: Copy + Owned>(wanted: [Cue<T>]) -> Schedule<T> {
+// Each cue is delayed, if it has to be, until the one before it has ended.
+pub fn Schedule.in_order<T: Copy + Owned>(wanted: [Cue<T>]) -> Schedule<T> {
   claim if succeeds {
     result.cues.size == wanted.size and every i, cue in wanted { is_delayed(cue, result.cues[i]) }
   }
