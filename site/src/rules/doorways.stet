@@ -1,0 +1,117 @@
+// Finds the moments when doorways line up. Two do while a path of shoulder width, running straight
+// out from the center, fits through both. One lines up with the audience while the path that points
+// at them fits through it.
+import ./revolve { Floor, Revolve, Rims }
+import ./scenery { Piece }
+import ./schedule { Tick }
+import ./spot { degree, full_circle, to_meters }
+
+const shoulder_meters = 0.5
+
+// `other` is none for the audience. `closes` is the last tick that they're in line, or none if they
+// stay so. `best` is the first tick at which they're as well aligned as they get.
+pub data LineUp { doorway: Size, other: Size?, opens: Tick, best: Tick, closes: Tick? }
+
+pub fn LineUp.is_open(self, tick: Tick) -> Bool { @opens <= tick <= (@closes else tick) }
+
+// `play` is how far the path can swing to either side of the middle, and still fit.
+data Opening { floor: Floor, bearing: Int, play: Int, is_central: Bool }
+
+const audience = Opening { floor: :stage, bearing: 0, play: 0, is_central: false }
+
+data Window { opens: Tick, best: Tick, closes: Tick? }
+
+pub fn find(revolve: Revolve, scenery: [Piece]) -> List<LineUp> {
+  ticks = max(revolve.disk_turns.end(), revolve.ring_turns.end()) + 1
+  angles = Floor.all.map(floor => List.filled_by(ticks, tick => revolve.angle(floor, tick)))
+  var found = List<LineUp>()
+  for (doorway, other) in pairs(scenery) {
+    near = opening_of(scenery[doorway], revolve.rims)
+    far = other.map(it => opening_of(scenery[it], revolve.rims)) else audience
+    if near.floor == far.floor { continue }
+    for window in windows(near, far, angles) {
+      found.push(LineUp {
+        doorway,
+        other,
+        opens: window.opens,
+        best: window.best,
+        closes: window.closes,
+      })
+    }
+  }
+
+  found.sorted_by(it => it.best)
+}
+
+fn pairs(scenery: [Piece]) -> List<(Size, Size?)> {
+  var found = List<(Size, Size?)>()
+  for first, piece in scenery {
+    if piece.kind != :doorway { continue }
+    for later in first + 1..scenery.size {
+      if scenery[later].kind == :doorway { found.push((first, later)) }
+    }
+
+    found.push((first, none))
+  }
+
+  found
+}
+
+fn opening_of(piece: Piece, rims: Rims) -> Opening {
+  (radius, half_width) = (to_meters(piece.spot.radius), to_meters(piece.width) / 2.0)
+  to_post = half_width.atan2(radius)
+  clearance = min(shoulder_meters / 2.0 / radius.hypot(half_width), 1.0).asin()
+  Opening {
+    floor: rims.floor_at(piece.spot.radius),
+    bearing: piece.spot.bearing,
+    play: ((to_post - clearance).to_degrees() * F64(degree)).to_int_clamped(0, full_circle),
+    is_central: piece.spot.radius == 0,
+  }
+}
+
+// `angles` has each floor's angle at each tick.
+fn windows(near: Opening, far: Opening, angles: [List<Int>]) -> List<Window> {
+  // A doorway at the very center faces both ways.
+  lap = if near.is_central or far.is_central { full_circle / 2 } else { full_circle }
+  play = min(near.play + far.play, lap / 2 - 1)
+  (near_angles, far_angles) = (angles[Int(near.floor)][..], angles[Int(far.floor)][..])
+
+  var found = List<Window>()
+  var last_zone = zone(near.bearing - far.bearing, play, lap)
+  var least_miss = lap
+  for tick, near_angle in near_angles {
+    gap = near.bearing + near_angle - far.bearing - far_angles[tick]
+    this_zone = zone(gap, play, lap)
+    if tick == 0 or this_zone != last_zone {
+      change_zone(edit found, last_zone, this_zone, tick)
+      (last_zone, least_miss) = (this_zone, lap)
+    }
+
+    miss = (gap - this_zone / 2 * lap).abs()
+    if is_in_line(this_zone) and miss < least_miss {
+      least_miss = miss
+      found[found.size - 1].best = tick
+    }
+  }
+
+  found
+}
+
+// Numbers the ranges that the gap between two openings can be in, which are in line and out of line
+// by turns. The numbers carry on from lap to lap, so a jump in them shows what was passed.
+fn zone(gap: Int, play: Int, lap: Int) -> Int {
+  2 * (gap + play).floor_div(lap) + (if (gap + play).floor_mod(lap) <= 2 * play { 0 } else { 1 })
+}
+
+fn is_in_line(zone_number: Int) -> Bool { zone_number % 2 == 0 }
+
+fn change_zone(edit found: List<Window>, from: Int, to: Int, tick: Tick) {
+  if tick > 0 and is_in_line(from) { found[found.size - 1].closes = tick - 1 }
+
+  // A fast turn can carry one doorway right past another between two ticks.
+  for passed in min(from, to) + 1..max(from, to) {
+    if is_in_line(passed) { found.push(Window { opens: tick, best: tick, closes: tick }) }
+  }
+
+  if is_in_line(to) { found.push(Window { opens: tick, best: tick, closes: none }) }
+}

@@ -1,0 +1,61 @@
+import json { Json }
+import ./revolve { Drive, Rims }
+import ./spot { Spot, Vector, degree, to_meters }
+
+// Sizes are in millimeters. A piece with no depth is round.
+pub table Kind | label: Str | usual_width: Width | depth: Int? | height: Int {
+  doorway      | "Doorway"  | 1000               | 200         | 2300
+  wall         | "Wall"     | 2000               | 160         | 2400
+  bench        | "Bench"    | 1400               | 500         | 480
+  table        | "Table"    | 1000               | none        | 760
+  tree         | "Tree"     | 1000               | none        | 3200
+  lamp         | "Lamp"     | 400                | none        | 2900
+}
+
+pub const narrowest = 300
+pub const widest = 6000
+pub const longest_name = 40
+
+pub type Width = Int where narrowest <= it <= widest
+pub type Swivel = Int where -180 <= it <= 180
+pub type Name = Text where not it.is_blank() and it.char_count() <= longest_name
+
+// `spot` is where it is as the scene opens. With no swivel, it faces away from the center.
+pub data Piece { name: Name, kind: Kind, spot: Spot, width: Width, swivel: Swivel = 0 }
+  // Doorways all face outward, so that two on the same bearing can be walked straight through.
+  where kind != :doorway or swivel == 0
+
+pub Piece is Json
+
+pub fn Piece.new(name: Name, kind: Kind, spot: Spot) -> Piece {
+  Piece { name, kind, spot, width: kind.usual_width }
+}
+
+pub fn Piece.can_swivel(self) -> Bool { @kind is :wall | :bench }
+
+// Whether it stands partly on one floor and partly on another, where a turn would drag it apart.
+pub fn Piece.straddles_an_edge(self, rims: Rims) -> Bool {
+  (nearest, farthest) = @reach()
+  Drive.all.any(drive => nearest < to_meters(rims.radius(drive)) < farthest)
+}
+
+// How near to the center it comes, and how far from it, in meters.
+fn Piece.reach(self) -> (F64, F64) {
+  (radius, half_width) = (to_meters(@spot.radius), to_meters(@width) / 2.0)
+  depth = @kind.depth else return (radius - half_width, radius + half_width)
+  half_depth = to_meters(depth) / 2.0
+  center = Vector { y: radius }.turned(@swivel * degree)
+  (along, across) = (center.x.abs(), center.y.abs())
+  nearest = max(along - half_width, 0.0).hypot(max(across - half_depth, 0.0))
+  (nearest, (along + half_width).hypot(across + half_depth))
+}
+
+test "a piece straddles an edge if any of it is on each side" {
+  rims = Rims { disk: 3000, ring: 5000 }
+  wall = Piece("Wall", :wall, Spot.at(2700, 40))
+  expect not wall.straddles_an_edge(rims)
+  expect Piece { ..wall, width: 2400 }.straddles_an_edge(rims)
+  expect Piece { ..wall, swivel: 90 }.straddles_an_edge(rims)
+  expect Piece("Table", :table, Spot.at(5400, 0)).straddles_an_edge(rims)
+  expect not Piece("Table", :table, Spot.at(5500, 0)).straddles_an_edge(rims)
+}
