@@ -1,0 +1,3 @@
+.transport { display: flex; flex-wrap: wrap; align-items: center; gap: 8px; padding: 10px 12px }
+.play { width: 6rem }
+.clock { font-size: 1.3rem; font-weight: 600; font-variant-numeric: tabular-nums }
