@@ -1,4 +1,4 @@
-import test_tabs { css, wait }
+import test_tabs { BrowserTab, css, wait }
 import ./rehearsal { drill, open_scene, place }
 
 with test_tabs
@@ -19,4 +19,34 @@ test "the scene plays to its end, stops there, and plays again from the start" {
   tab.click("Pause")
   wait(5s)
   expect tab.texts(css(".clock")) == ["0:00.0"]
+}
+
+fn drawn(tab: BrowserTab, selector: Str) -> Text { tab.attribute(css(selector), "d") else "" }
+
+test "a walk in the audience's view is straight from above, and curves over the disk" {
+  tab = open_scene(drill())
+  from_above = drawn(tab, ".from-stage .paths[data-name=Wyn] .leg")
+  expect from_above.starts_with("M0 600L") and from_above.ends_with("L0 200")
+  expect from_above[1..].split('L').list().all(point => point.starts_with("0 "))
+
+  // The disk is at 180° as Wyn sets off, and at 252° as she arrives.
+  on_disk = drawn(tab, ".from-disk .paths[data-name=Wyn] .leg")
+  expect on_disk.starts_with("M0 -600L") and on_disk.ends_with("L-190.2 -61.8")
+  expect tab.attribute(css(".from-stage .flag"), "transform") == "translate(0 300)"
+
+  tab.click("Ride the ring")
+  expect drawn(tab, ".from-ring .paths[data-name=Wyn] .leg").starts_with("M-424.3 424.3L")
+}
+
+test "someone who looks still leaves footprints round the floor, and someone who stands leaves none" {
+  tab = open_scene(drill())
+  expect drawn(tab, ".from-stage .on-disk .footprints[data-name=Sam]") == ""
+  expect drawn(tab, ".from-stage .on-ring .footprints[data-name=Hal]") == ""
+
+  // A quarter of a circle at 2 m is seven steps, from the disk's left side round to its front.
+  steps = drawn(tab, ".from-stage .on-disk .footprints[data-name=Hal]")[1..]
+    .split('M')
+    .list()
+    .map(it => "{it}")
+  expect steps.size == 7 and steps.all(step => step.starts_with("-") and not step.contains(" -"))
 }

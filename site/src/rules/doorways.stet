@@ -4,7 +4,7 @@
 import ./revolve { Floor, Revolve, Rims }
 import ./scenery { Piece }
 import ./schedule { Tick }
-import ./spot { degree, full_circle, to_meters }
+import ./spot { Spot, degree, full_circle, stage_radius, to_meters }
 
 const shoulder_meters = 0.5
 
@@ -13,6 +13,12 @@ const shoulder_meters = 0.5
 pub data LineUp { doorway: Size, other: Size?, opens: Tick, best: Tick, closes: Tick? }
 
 pub fn LineUp.is_open(self, tick: Tick) -> Bool { @opens <= tick <= (@closes else tick) }
+
+// The two ends of the path, as the audience sees them at this tick.
+pub fn LineUp.spots(self, revolve: Revolve, scenery: [Piece], tick: Tick) -> List<Spot> {
+  far = @other.map(other => scenery[other].spot) else Spot.at(stage_radius, 0)
+  [scenery[@doorway].spot, far].map(spot => revolve.carried(spot, 0, tick))
+}
 
 // `play` is how far the path can swing to either side of the middle, and still fit.
 data Opening { floor: Floor, bearing: Int, play: Int, is_central: Bool }

@@ -1,5 +1,4 @@
 import ./samples { steady, turning }
-import ./spot { Spot }
 
 fn doorway(radius: Int, degrees: Int) -> Piece { Piece("Door", :doorway, Spot.at(radius, degrees)) }
 

@@ -7,10 +7,13 @@ import ../rules/pace
 import ../rules/revolve { Floor }
 import ../rules/spot { to_degrees }
 import ./plan_shapes { Boards, Outline }
+import ./plan_traces { Beams, Footprints, Paths }
 
-// `frame` is the floor that the picture holds still, and `reach` is how far it sees from the
-// center.
-pub view Plan(frame: Floor, reach: F64, label: Str) {
+// How far the picture sees from the center, which takes in the front row.
+const reach = 700.0
+
+// `frame` is the floor that the picture holds still.
+pub view Plan(frame: Floor, label: Str) {
   live camera = editor.revolve.angle(frame, playback.tick)
 
   <svg
@@ -24,6 +27,10 @@ pub view Plan(frame: Floor, reach: F64, label: Str) {
         <Boards floor={floor} rims={editor.revolve.rims}/>
       </OnFloor>
     }
+    <Beams camera={@camera}/>
+    for floor in Floor.all {
+      <OnFloor floor={floor} camera={@camera}><Footprints floor={floor}/></OnFloor>
+    }
     for i, piece in editor.scenery key i {
       <OnFloor floor={editor.revolve.rims.floor_at(piece.spot.radius)} camera={@camera}>
         <g
@@ -35,6 +42,7 @@ pub view Plan(frame: Floor, reach: F64, label: Str) {
         </g>
       </OnFloor>
     }
+    for i, blocking in editor.blockings key i { <Paths blocking={blocking} frame={frame}/> }
     for i, blocking in editor.blockings key i { <Token blocking={blocking} camera={@camera}/> }
   </svg>
 }

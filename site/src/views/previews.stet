@@ -1,5 +1,3 @@
-import ../drawing/paths { size }
-import ../editor
 import ../rules/revolve { Drive }
 import ./plan { Plan }
 
@@ -11,7 +9,7 @@ pub view Previews() {
       <figcaption>
         <strong>"From above"</strong>"The audience stays put, and the floors turn."
       </figcaption>
-      <Plan frame={:stage} reach={700.0} label="The stage from above"/>
+      <Plan frame={:stage} label="The stage from above"/>
     </figure>
     <figure class="preview panel riding">
       <figcaption>
@@ -30,11 +28,7 @@ pub view Previews() {
           }
         </div>
       </figcaption>
-      <Plan
-        frame={@ridden.floor}
-        reach={size(editor.revolve.rims.radius(@ridden)) + 150.0}
-        label="The stage from above, turning with the {@ridden.name}"
-      />
+      <Plan frame={@ridden.floor} label="The stage from above, turning with the {@ridden.name}"/>
     </figure>
   </div>
 }
