@@ -51,9 +51,9 @@ h1 { margin: 0; font: 600 1.45rem / 1.15 var(--serif) }
 
 .panel { background: var(--panel); border: 1px solid var(--line); border-radius: 10px }
 
-.previews { display: grid; grid-template-columns: 1fr 1fr; gap: 12px }
+.previews { display: grid; grid-template-columns: 1fr 1fr 1.48fr; grid-column: 1 / -1; gap: 12px }
 
-.preview { display: flex; flex-direction: column; min-width: 0; margin: 0; overflow: hidden }
+.preview { position: relative; display: flex; flex-direction: column; min-width: 0; margin: 0; overflow: hidden }
 .preview > svg { display: block; width: 100%; margin: auto; user-select: none }
 
 .preview figcaption {
@@ -68,3 +68,9 @@ h1 { margin: 0; font: 600 1.45rem / 1.15 var(--serif) }
 }
 
 .preview figcaption strong { color: var(--foreground); font-size: 0.85rem }
+
+.corner { position: absolute; bottom: 6px; left: 6px }
+.legend { display: grid; padding: 2px 6px; color: var(--muted-foreground); font-size: 0.72rem; pointer-events: none }
+.legend i { display: inline-block; width: 18px; margin-right: 6px; vertical-align: middle }
+.legend .line { border-top: 2px solid }
+.legend .dots { border-top: 3px dotted }

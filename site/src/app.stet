@@ -10,8 +10,8 @@ view Page() {
         <p class="eyebrow">"Revolving Stage Rehearsal"</p><h1>{editor.scene.title}</h1>
       </hgroup>
     </header>
+    <Previews/>
     <main>
-      <Previews/>
       <section class="panel desk" aria-label="Timeline">
         <Transport/>
       </section>

@@ -50,3 +50,22 @@ test "someone who looks still leaves footprints round the floor, and someone who
     .map(it => "{it}")
   expect steps.size == 7 and steps.all(step => step.starts_with("-") and not step.contains(" -"))
 }
+
+test "from the seats, someone who holds is seen to walk on the spot" {
+  tab = open_scene(drill())
+  hal = ".figure[data-name=Hal]"
+  tab.set_frame_rate(4)
+  tab.click("Play")
+  wait(6s)
+  (legs, still_legs) = (drawn(tab, "{hal} .limbs"), drawn(tab, ".figure[data-name=Sam] .limbs"))
+  for _ in 0..3 {
+    wait(1s)
+
+    // He's 2 m upstage of the center, and so 19 m from an eye that's 17 m from it.
+    expect tab.attribute(css(hal), "transform") == "translate(0 -57.9) scale(0.895)"
+    expect drawn(tab, "{hal} .limbs") != legs
+    expect drawn(tab, ".figure[data-name=Sam] .limbs") == still_legs
+  }
+
+  expect tab.texts(css(".figure")) == ["Hal", "Sam", "Wyn"]
+}

@@ -27,8 +27,8 @@ pub fn night_visitor() -> Scene {
       piece("Park bench", :bench, Spot.at(4550, 300), 1400),
       piece("Street lamp", :lamp, Spot.at(4700, 330), 400),
       piece("Gate lamp", :lamp, Spot.at(4700, 240), 400),
-      piece("Birch", :tree, Spot.at(4450, 60), 1000),
-      piece("Rowan", :tree, Spot.at(4450, 150), 1000),
+      piece("Birch", :tree, Spot.at(4450, 20), 1000),
+      piece("Rowan", :tree, Spot.at(4450, 105), 1000),
     ],
     actors: [
       actor("Ada", :sky, Spot.at(3700, 0), [hold(1, 14), walk(31, 34, :disk, Spot.at(1000, 90))]),

@@ -6,7 +6,7 @@
   stroke-width: 8;
   stroke-linejoin: round;
   paint-order: stroke;
-  font-size: 34px;
+  font-size: 40px;
   font-weight: 600;
   text-anchor: middle;
   pointer-events: none;
