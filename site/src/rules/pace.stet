@@ -2,13 +2,11 @@
 import ./crossings { Crossing }
 import ./revolve { Floor, Revolve }
 import ./route { Leg, Route }
-import ./schedule { Tick, second }
+import ./schedule { Tick, second, tenth }
 import ./spot { Vector, degree, to_radians }
 
 // Anything slower, in meters a second, would be shown as 0.00.
 pub const standstill = 0.005
-
-const sample_gap = second / 10
 
 // Stage left and stage right are as the actors see them. These go clockwise from the audience.
 const headings: List<Text> = [
@@ -78,7 +76,7 @@ fn sample_ticks(start: Tick, end: Tick) -> List<Tick> {
   var ticks = List<Tick>()
   for tick in start..end {
     is_outermost = tick == start or tick == end - 1
-    if is_outermost or tick % sample_gap == 0 or (tick + 1) % sample_gap == 0 { ticks.push(tick) }
+    if is_outermost or tick % tenth == 0 or (tick + 1) % tenth == 0 { ticks.push(tick) }
   }
 
   ticks

@@ -10,6 +10,11 @@ pub const shortest_cue = second / 2
 pub type Tick = Int where 0 <= it <= last_tick
 pub type Length = Int where shortest_cue <= it <= last_tick
 
+// Cues are set and called in tenths of a second.
+pub const tenth = second / 10
+
+pub fn nearest_tenth(ticks: Int) -> Tick { (ticks.clamp(0, last_tick) + tenth / 2) / tenth * tenth }
+
 pub data Cue<T> { start: Tick, length: Length, what: T }
 pub Cue<T: Json> is Json
 

@@ -1,0 +1,147 @@
+// Every way in which a person can change a scene.
+import ./additions
+import ./crossings { Limit }
+import ./revolve { Drive, Floor, Rims }
+import ./route { Move }
+import ./scene { Scene }
+import ./scenery { Kind, Name, Swivel, Width }
+import ./schedule { Cue, Length, Tick }
+import ./spot { Spot, degree }
+import ./turn { Turn }
+
+pub type Selection = nothing | piece(Size) | actor(Size) | turn(Drive, Size) | move(Size, Size)
+
+pub fn Selection.actor_position(self) -> Size? {
+  match self {
+    :actor(actor) | :move(actor, _) => actor
+    else => none
+  }
+}
+
+// Those from `remove` on are made to whatever is selected, and do nothing if they don't suit it.
+pub type Change =
+  | add_piece(Kind)
+  | add_actor
+  | add_turn(Drive)
+  | add_walk(actor: Size)
+  | add_hold(actor: Size)
+  | set_rims(Rims)
+  | set_limit(Limit)
+  | remove
+  | rename(Name)
+  | set_spot(Spot)
+  | drop_at(seen: Spot)
+  | set_width(Width)
+  | set_swivel(Swivel)
+  | set_timing(Timing)
+  | set_turn(Turn)
+  | set_frame(Floor)
+
+pub data Timing { start: Tick, length: Length }
+
+// A change can reorder cues, so the selection is kept in step with the scene.
+pub data Work { scene: Scene, selection: Selection = :nothing }
+
+// `now` is the moment that the person is looking at.
+pub fn Work.after(self, change: Change, now: Tick) -> Work {
+  var work = copy self
+  match change {
+    :add_piece(kind) => work.selection = additions.add_piece(edit work.scene, kind, now)
+    :add_actor => work.selection = additions.add_actor(edit work.scene, now)
+    :add_turn(drive) => work.selection = additions.add_turn(edit work.scene, drive, now)
+    :add_walk(actor) => work.selection = additions.add_walk(edit work.scene, actor, now)
+    :add_hold(actor) => work.selection = additions.add_hold(edit work.scene, actor, now)
+    :set_rims(rims) => work.scene.revolve.rims = rims
+    :set_limit(limit) => work.scene.limit = limit
+    :remove => work.remove()
+    :rename(name) => work.rename(name)
+    :set_spot(spot) => work.set_spot(spot)
+    :drop_at(seen) => work.drop_at(seen, now)
+    :set_width(width) => if @selection is :piece(i) { work.scene.scenery[i].width = width }
+    :set_swivel(swivel) => if @selection is :piece(i) and @scene.scenery[i].can_swivel() {
+      work.scene.scenery[i].swivel = swivel
+    }
+    :set_timing(timing) => work.set_timing(timing)
+    :set_turn(turn) => work.set_turn(turn)
+    :set_frame(frame) => work.set_frame(frame)
+  }
+
+  work
+}
+
+pub fn Work.turn(self) -> Cue<Turn>? {
+  :turn(drive, i) = @selection else return none
+  @scene.revolve.turns(drive).cues.get(i)
+}
+
+pub fn Work.move(self) -> Cue<Move>? {
+  :move(actor, i) = @selection else return none
+  (try @scene.actors.get(actor)).moves.cues.get(i)
+}
+
+fn Work.remove(edit self) {
+  match @selection {
+    :nothing => {}
+    :piece(i) => _ = @scene.scenery.remove(i)
+    :actor(i) => _ = @scene.actors.remove(i)
+    :turn(drive, i) => @scene.revolve.turns(drive).remove(i)
+    :move(actor, i) => @scene.actors[actor].moves.remove(i)
+  }
+
+  @selection = :nothing
+}
+
+fn Work.rename(edit self, name: Name) {
+  match @selection {
+    :nothing => @scene.title = name
+    :piece(i) => @scene.scenery[i].name = name
+    :actor(i) => @scene.actors[i].name = name
+    else => {}
+  }
+}
+
+fn Work.set_spot(edit self, spot: Spot) {
+  match @selection {
+    :piece(i) => @scene.scenery[i].spot = spot
+    :actor(i) => @scene.actors[i].opening = spot
+    else => if @move() is some(cue) and cue.what.mark is not none {
+      @put_move(Cue { ..cue, what: Move { ..cue.what, mark: spot } })
+    }
+  }
+}
+
+// Puts the selection on whichever part of its floor is at this spot now.
+fn Work.drop_at(edit self, seen: Spot, now: Tick) {
+  radius = if seen.radius < 150 { 0 } else { (seen.radius + 25) / 50 * 50 }
+  floor = @move()?.what.frame else @scene.revolve.rims.floor_at(radius)
+  mark = @scene.revolve.mark_under(seen, floor, now)
+  @set_spot(Spot.at(radius, (mark.bearing + degree / 2) / degree))
+}
+
+fn Work.set_timing(edit self, timing: Timing) {
+  Timing { start, length } = timing
+  if @turn() is some(cue) { @put_turn(Cue { ..cue, start, length }) }
+  if @move() is some(cue) { @put_move(Cue { ..cue, start, length }) }
+}
+
+fn Work.set_turn(edit self, turn: Turn) {
+  if @turn() is some(cue) { @put_turn(Cue { ..cue, what: turn }) }
+}
+
+// The walk still ends where it did, so only the way there changes.
+fn Work.set_frame(edit self, frame: Floor) {
+  cue = @move() else return
+  arrival = cue.what.mark.map(it => @scene.revolve.seen(it, cue.what.frame, cue.end()))
+  mark = arrival.map(it => @scene.revolve.mark_under(it, frame, cue.end()))
+  @put_move(Cue { ..cue, what: Move { frame, mark } })
+}
+
+fn Work.put_turn(edit self, cue: Cue<Turn>) {
+  :turn(drive, i) = @selection else return
+  @selection = :turn(drive, @scene.revolve.turns(drive).replace(i, cue))
+}
+
+fn Work.put_move(edit self, cue: Cue<Move>) {
+  :move(actor, i) = @selection else return
+  @selection = :move(actor, @scene.actors[actor].moves.replace(i, cue))
+}
