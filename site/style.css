@@ -36,6 +36,8 @@
   grid-column: 1 / -1;
 }
 
+.tools { display: flex; flex-wrap: wrap; gap: 4px; margin-left: auto }
+
 .app > main { display: grid; grid-template-columns: minmax(0, 1fr); gap: 12px; align-content: start }
 
 h1 { margin: 0; font: 600 1.45rem / 1.15 var(--serif) }

@@ -1,21 +1,21 @@
+import widgets/toasts
 import widgets/tooltips
-import ./editor
 import ./views/previews { Previews }
+import ./views/timeline { Timeline }
+import ./views/top_bar { TopBar }
 import ./views/transport { Transport }
 
 view Page() {
   <div class="app dark">
-    <header>
-      <hgroup>
-        <p class="eyebrow">"Revolving Stage Rehearsal"</p><h1>{editor.scene.title}</h1>
-      </hgroup>
-    </header>
+    <TopBar/>
     <Previews/>
     <main>
       <section class="panel desk" aria-label="Timeline">
         <Transport/>
+        <Timeline/>
       </section>
     </main>
+    <toasts.ToastList/>
     <tooltips.Tooltips/>
   </div>
 }

@@ -1,16 +1,111 @@
 // The scene that's being edited, and what's worked out from it.
 import storage
+import extra/undo { History }
+import widgets/toasts
+import ./playback
+import ./rules/additions { NoRoom }
 import ./rules/blocking { Blocking }
+import ./rules/changes { Change, Selection, Work }
 import ./rules/doorways
 import ./rules/examples
+import ./rules/operator
+import ./rules/scene { most_actors, most_pieces }
+import ./rules/schedule { OutOfTime }
 
-live saved = storage.slot("scene", examples.night_visitor())
+// `draft` is how things would be if the pointer were let go now. Nothing is saved until it is.
+data Drag { pointer: Int, draft: Work }
 
-pub live scene = @saved.value
-pub live revolve = @scene.revolve
-pub live scenery = @scene.scenery
-pub live actors = @scene.actors
-pub live limit = @scene.limit
+var chosen = Selection.nothing
+var drag: Drag? = none
+var history = History<Work>.new(max_steps: 200)
+
+live saved = storage.slot("scene", examples.night_visitor(), on.outside_change: start_afresh())
+live settled = Work { scene: @saved.value, selection: @chosen }
+
+pub live work = @drag?.draft else @settled
+pub live selection = @work.selection
+pub live title = @work.scene.title
+pub live revolve = @work.scene.revolve
+pub live scenery = @work.scene.scenery
+pub live actors = @work.scene.actors
+pub live limit = @work.scene.limit
+
 pub live blockings = @actors.map(actor => Blocking(actor, @revolve, @limit))
 pub live line_ups = doorways.find(@revolve, @scenery)
+pub live calls = operator.calls(@revolve)
+
+// This waits for a drag to end, so that the timeline doesn't stretch under the pointer.
 pub live length = @saved.value.length()
+
+pub live can_undo = @history.can_undo()
+pub live can_redo = @history.can_redo()
+
+pub fn select(wanted: Selection) {
+  cancel_drag()
+  @chosen = wanted
+}
+
+pub fn apply(change: Change) {
+  changed = @settled.after(change, playback.tick) catch refusal {
+    reason = match refusal {
+      OutOfTime(_) => "That would take the scene past ten minutes."
+      NoRoom(:for_actors) => "There's room for {most_actors} actors."
+      NoRoom(:for_scenery) => "There's room for {most_pieces} pieces of scenery."
+    }
+
+    return toasts.show(reason, kind: :warning)
+  }
+
+  commit(changed)
+}
+
+pub fn undo() {
+  var earlier = copy @settled
+  if @history.undo(edit earlier) { save(earlier) }
+}
+
+pub fn redo() {
+  var later = copy @settled
+  if @history.redo(edit later) { save(later) }
+}
+
+// Returns false if this press can't drag, as when another finger is already doing so.
+pub fn begin_drag(target: Selection, event: PointerEvent) -> Bool {
+  if event.button != 0 or (@drag is some(drag) and drag.pointer != event.id) { return false }
+  select(target)
+  @drag = Drag { pointer: event.id, draft: @settled }
+  true
+}
+
+pub fn is_dragged_by(event: PointerEvent) -> Bool { @drag?.pointer == event.id }
+
+// Each change is made to the scene as it was before the drag, so a cue that was pushed aside comes
+// back when the pointer does.
+pub fn drag_to(change: Change) {
+  pointer = @drag?.pointer else return
+  draft = @settled.after(change, playback.tick) catch _ { return }
+  @drag = Drag { pointer, draft }
+}
+
+pub fn end_drag(event: PointerEvent) {
+  if is_dragged_by(event) { commit(@work) }
+}
+
+pub fn cancel_drag() { @drag = none }
+
+fn commit(changed: Work) {
+  if changed.scene == @settled.scene { return select(changed.selection) }
+  @history.record(@settled)
+  save(changed)
+}
+
+fn save(changed: Work) {
+  select(changed.selection)
+  @saved.set(changed.scene)
+}
+
+// Another tab has changed the scene. Undo would erase its work, and the selection may have moved.
+fn start_afresh() {
+  select(:nothing)
+  @history.clear()
+}

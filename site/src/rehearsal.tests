@@ -38,6 +38,7 @@ pub fn drill() -> Scene {
 
 pub fn open_scene(scene: Scene) -> BrowserTab {
   tab = open_tab("/")
+  tab.resize(1440, 1000)
   tab.store(:local, "scene", json.encode(scene))
   tab.reload()
   tab
@@ -47,3 +48,5 @@ pub fn open_scene(scene: Scene) -> BrowserTab {
 pub fn place(tab: BrowserTab, name: Str, frame: Str = "stage") -> Text? {
   tab.attribute(css(".from-{frame} .token[data-name='{name}']"), "transform")
 }
+
+pub fn seek(tab: BrowserTab, seconds: Int) { tab.type("Time", "{seconds * 100}") }

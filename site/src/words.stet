@@ -1,6 +1,10 @@
 // How the page writes its figures.
+import ./rules/doorways { LineUp }
+import ./rules/route { Move }
+import ./rules/scenery { Piece }
 import ./rules/schedule { second }
 import ./rules/spot { degree }
+import ./rules/turn { Turn }
 
 // Minutes and seconds, to the nearest tenth.
 pub fn clock(tick: Int) -> Text {
@@ -11,6 +15,26 @@ pub fn clock(tick: Int) -> Text {
 pub fn angle(amount: Int) -> Text {
   whole = (amount.abs() + degree / 2) / degree
   if whole == 0 { "0°" } else if amount > 0 { "↻ {whole}°" } else { "↺ {whole}°" }
+}
+
+pub fn speed(meters_a_second: F64) -> Text { "{meters_a_second.to_fixed(2)} m/s" }
+
+pub fn turn_label(planned: Turn) -> Text {
+  angle(planned.direction.sign * planned.degrees * degree)
+}
+
+pub fn move_label(move: Move) -> Text {
+  match (move.mark, move.frame) {
+    (none, :stage) => "Look still"
+    (none, floor) => "Keep up with {floor.name}"
+    (_, :stage) => "Walk · view"
+    (_, floor) => "Walk · {floor.name}"
+  }
+}
+
+pub fn pair(line_up: LineUp, scenery: [Piece]) -> Text {
+  other = line_up.other.map(it => "{scenery[it].name}") else "the audience"
+  "{scenery[line_up.doorway].name} and {other}"
 }
 
 expect [0, 1234, 5996, 60000].map(clock) == ["0:00.0", "0:12.3", "1:00.0", "10:00.0"]

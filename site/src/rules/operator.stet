@@ -1,0 +1,30 @@
+// The turns of both floors, in the order that the operator takes them.
+import ./revolve { Drive, Revolve }
+import ./schedule { Cue }
+import ./turn { Turn }
+
+// `position` is the turn's place among those of its own floor.
+pub data Call { number: Int, drive: Drive, position: Size, cue: Cue<Turn> }
+
+pub fn calls(revolve: Revolve) -> List<Call> {
+  // Each turn is called once, just as it was planned.
+  claim result.size == revolve.disk_turns.cues.size + revolve.ring_turns.cues.size
+  claim every call in result {
+    revolve.turns(call.drive).cues.get(call.position) == call.cue
+  }
+
+  claim every i in 1..result.size { result[i - 1].cue.start <= result[i].cue.start }
+
+  var found = List<Call>()
+  for position, cue in revolve.disk_turns.cues {
+    found.push(Call { number: 0, drive: :disk, position, cue })
+  }
+
+  for position, cue in revolve.ring_turns.cues {
+    found.push(Call { number: 0, drive: :ring, position, cue })
+  }
+
+  found.sort_by(call => call.cue.start)
+  for i in 0..found.size { found[i].number = i + 1 }
+  found
+}

@@ -1,0 +1,73 @@
+import test_tabs { BrowserTab, css }
+import ./rehearsal { drill, open_scene, place, seek }
+
+with test_tabs
+
+// Moves the pointer to a time on a lane, in a scene of 30 s.
+fn point_at_time(tab: BrowserTab, lane: Str, seconds: F64) {
+  track = css(".lane{lane} .track")
+  tab.point_at(track, tab.bounding_box(track).width * seconds / 30.0, 20.0)
+}
+
+fn ring_angle_at(tab: BrowserTab, seconds: Int) -> Text {
+  seek(tab, seconds)
+  tab.texts(css(".lane.ring .reading"))[0]
+}
+
+test "each lane shows its cues, and its angle or pace at the playhead" {
+  tab = open_scene(drill())
+  expect tab.texts(css(".block")) == ["Q1 ↻ 450°", "Q2 ↺ 90°", "Look still", "Walk · view"]
+  seek(tab, 8)
+  expect tab.texts(css(".reading")) == ["↻ 144°", "↺ 27°", "0.00 m/s", "0.63 m/s", "0.00 m/s"]
+  expect place(tab, "Hal") == "translate(0 -200)"
+  expect tab.attribute(css(".from-stage .arrow"), "transform") == "rotate(90)"
+  seek(tab, 26)
+  expect tab.texts(css(".reading"))[0] == "↻ 450°"
+  expect tab.count(css(".step")) == 2 and tab.count(css(".step.flagged")) == 1
+}
+
+test "a doorway's bar goes to the moment when light shines through" {
+  tab = open_scene(drill())
+  expect tab.count(css(".from-stage .beam")) == 0
+  tab.click("Door and the audience at 0:05.0")
+  expect tab.attribute(css(".from-stage .beam"), "d") == "M0 200L0 650"
+}
+
+test "adding twice puts one turn after the other, and each can be undone" {
+  tab = open_scene(drill())
+  seek(tab, 8)
+  for _ in 0..2 { tab.click("Add a turn of the ring") }
+  expect [15, 23, 31].map(it => ring_angle_at(tab, it)) == ["↺ 90°", "0°", "↻ 90°"]
+  for _ in 0..2 { tab.click("Undo") }
+  expect tab.is_disabled("Undo") and tab.texts(css(".clock")) == ["0:30.0"]
+  tab.click("Redo")
+  tab.reload()
+  expect tab.texts(css(".lane.ring .block")) == ["Q2 ↺ 90°", "Q3 ↻ 90°"]
+}
+
+test "a cue is dragged to a new time, and stretched by its end, in one step each" {
+  tab = open_scene(drill())
+  point_at_time(tab, ".ring", 10.0)
+  tab.pointer_down()
+  for seconds in [12.0, 20.0, 15.0] { point_at_time(tab, ".ring", seconds) }
+  tab.pointer_up()
+  expect ring_angle_at(tab, 15) == "↺ 45°"
+
+  point_at_time(tab, ".ring", 19.9)
+  tab.pointer_down()
+  point_at_time(tab, ".ring", 24.9)
+  tab.pointer_up()
+  expect ring_angle_at(tab, 15) == "↺ 30°"
+  for _ in 0..2 { tab.click("Undo") }
+  expect ring_angle_at(tab, 15) == "↺ 90°" and tab.is_disabled("Undo")
+}
+
+test "a drag that the browser interrupts changes nothing" {
+  tab = open_scene(drill())
+  seek(tab, 15)
+  tab.finger_down("Edit Q2", 20.0, 10.0)
+  tab.finger_move("Edit Q2", 120.0, 10.0)
+  expect tab.texts(css(".lane.ring .reading")) != ["↺ 90°"]
+  tab.cancel_touch()
+  expect tab.texts(css(".lane.ring .reading")) == ["↺ 90°"] and tab.is_disabled("Undo")
+}

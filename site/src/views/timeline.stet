@@ -1,0 +1,140 @@
+// A lane for each floor and each actor, and one for the doorways.
+import icons { Icon }
+import ../editor
+import ../playback
+import ../rules/blocking { Blocking }
+import ../rules/pace
+import ../rules/revolve { Drive }
+import ../rules/schedule { second, tenth }
+import ../words
+import ./blocks { MoveBlock, TurnBlock, percent }
+
+pub view Timeline() {
+  <div class="timeline">
+    <div class="lanes">
+      <Ruler/>
+      for drive in Drive.all { <FloorLane drive={drive}/> }
+      for actor, blocking in editor.blockings key actor {
+        <ActorLane actor={actor} blocking={blocking}/>
+      }
+      <DoorwayLane/>
+      <div class="over-tracks">
+        <div class="playhead" style.left="{percent(playback.tick)}%"></div>
+      </div>
+    </div>
+  </div>
+}
+
+view Ruler() {
+  live gap = [5, 10, 30].first_where(seconds => editor.length <= 12 * seconds * second) else 60
+
+  <div class="lane ruler">
+    <div class="heading"></div>
+    <div class="track">
+      for i in 0..editor.length.ceil_div(@gap * second) {
+        seconds = i * @gap
+        <span style.left="{percent(seconds * second)}%">
+          "{seconds / 60}:{(seconds % 60).zero_pad(2)}"
+        </span>
+      }
+      <input
+        type="range"
+        aria-label="Time"
+        aria-valuetext={words.clock(playback.tick)}
+        min="0"
+        max={editor.length}
+        step={tenth}
+        value={Int(playback.tick)}
+        on.input={playback.seek(value)}
+      />
+    </div>
+  </div>
+}
+
+view FloorLane(drive: Drive) {
+  <div class="lane {drive.name}">
+    <div class="heading">
+      <strong class="name">{drive.label}</strong>
+      <span class="reading">{words.angle(editor.revolve.angle(drive.floor, playback.tick))}</span>
+      <AddButton
+        aria-label="Add a turn of the {drive.name}"
+        on.click={editor.apply(:add_turn(drive))}
+      >
+        "Turn"
+      </AddButton>
+    </div>
+    <div class="track">
+      for call in editor.calls.filter(it => it.drive == drive) key call.position {
+        <TurnBlock call={call}/>
+      }
+    </div>
+  </div>
+}
+
+view ActorLane(actor: Size, blocking: Blocking) {
+  name = blocking.actor.name
+
+  <div class="lane actor" data-name={name} style.color={blocking.actor.costume.color}>
+    <div class="heading">
+      <button
+        class="plain name"
+        aria-label="Edit {name}"
+        aria-pressed={editor.selection == :actor(actor)}
+        on.click={editor.select(:actor(actor))}
+      >
+        {name}
+      </button>
+      <span class="reading">
+        {words.speed(pace.velocity_on(blocking.route, playback.tick).length())}
+      </span>
+      <AddButton
+        aria-label="Add a hold for {name}"
+        data-tip="Walk against the floor, and so look still"
+        on.click={editor.apply(:add_hold(actor))}
+      >
+        "Hold"
+      </AddButton>
+      <AddButton aria-label="Add a walk for {name}" on.click={editor.apply(:add_walk(actor))}>
+        "Walk"
+      </AddButton>
+    </div>
+    <div class="track">
+      for move in 0..blocking.stretches.size {
+        <MoveBlock actor={actor} move={move} blocking={blocking}/>
+      }
+      for i, crossing in blocking.crossings key i {
+        <span
+          class="step"
+          class.flagged={crossing.is_flagged}
+          style.left="{percent(crossing.tick)}%"
+        >
+          if crossing.is_flagged { "!" }
+        </span>
+      }
+    </div>
+  </div>
+}
+
+view DoorwayLane() {
+  <div class="lane doorways">
+    <div class="heading"><strong class="name">"Doorways in line"</strong></div>
+    <div class="track">
+      for i, line_up in editor.line_ups key i {
+        label = "{words.pair(line_up, editor.scenery)} at {words.clock(line_up.best)}"
+        <button
+          class="plain window"
+          class.with-audience={line_up.other is none}
+          aria-label={label}
+          data-tip={label}
+          style.left="{percent(line_up.opens)}%"
+          style.width="{percent((line_up.closes else editor.length) - line_up.opens)}%"
+          on.click={playback.seek(line_up.best)}
+        ></button>
+      }
+    </div>
+  </div>
+}
+
+view AddButton(children: view(), ...button) {
+  <button class="ghost small add" ...><Icon name={icons.plus}/>children()</button>
+}
