@@ -22,6 +22,7 @@
 
 .app {
   display: grid;
+  grid-template-columns: minmax(0, 1fr) 360px;
   gap: 12px;
   max-width: 1800px;
   margin-inline: auto;
@@ -76,3 +77,26 @@ h1 { margin: 0; font: 600 1.45rem / 1.15 var(--serif) }
 .legend i { display: inline-block; width: 18px; margin-right: 6px; vertical-align: middle }
 .legend .line { border-top: 2px solid }
 .legend .dots { border-top: 3px dotted }
+
+.inspector {
+  position: sticky;
+  top: 12px;
+  display: grid;
+  grid-template-columns: repeat(2, minmax(0, 1fr));
+  align-self: start;
+  gap: 10px;
+  padding: 12px 14px 14px;
+}
+
+.inspector > :is(header, .whole, .note:not(.beside)) { grid-column: 1 / -1 }
+.inspector header { display: flex; align-items: center; gap: 4px; min-height: 28px }
+.inspector h2 { margin: 0 auto 0 0; font: 600 1.15rem var(--serif); overflow-wrap: anywhere }
+.inspector label { gap: 3px; font-size: 0.82rem }
+.inspector .input { width: 100% }
+.inspector .input input { flex: 1; min-width: 0; max-width: none }
+.inspector .segmented { display: flex; width: 100% }
+.inspector .segmented button { flex: auto }
+
+.note { margin: 0; font-size: 0.82rem; line-height: 1.35 }
+.note:not(.warning, .danger, .result) { color: var(--muted-foreground) }
+.beside { align-self: end }

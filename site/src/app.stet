@@ -1,5 +1,6 @@
 import widgets/toasts
 import widgets/tooltips
+import ./views/inspector { Inspector }
 import ./views/previews { Previews }
 import ./views/timeline { Timeline }
 import ./views/top_bar { TopBar }
@@ -15,6 +16,7 @@ view Page() {
         <Timeline/>
       </section>
     </main>
+    <Inspector/>
     <toasts.ToastList/>
     <tooltips.Tooltips/>
   </div>

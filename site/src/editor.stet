@@ -72,9 +72,17 @@ pub fn redo() {
 // Returns false if this press can't drag, as when another finger is already doing so.
 pub fn begin_drag(target: Selection, event: PointerEvent) -> Bool {
   if event.button != 0 or (@drag is some(drag) and drag.pointer != event.id) { return false }
+
+  // A mouse has ended a field's entry by now, but a finger only does so as it finishes a tap.
+  if event.touch and not Window.find(".inspector input:focus", "type").is_empty() { return false }
   select(target)
   @drag = Drag { pointer: event.id, draft: @settled }
   true
+}
+
+pub fn tap(target: Selection, event: PointerEvent) {
+  // A mouse made its choice as it was pressed, and its drag may since have reordered the cues.
+  if event.touch or event.click_count == 0 { select(target) }
 }
 
 pub fn is_dragged_by(event: PointerEvent) -> Bool { @drag?.pointer == event.id }

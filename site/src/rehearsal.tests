@@ -50,3 +50,8 @@ pub fn place(tab: BrowserTab, name: Str, frame: Str = "stage") -> Text? {
 }
 
 pub fn seek(tab: BrowserTab, seconds: Int) { tab.type("Time", "{seconds * 100}") }
+
+pub fn enter(tab: BrowserTab, field: Str, text: Str) {
+  tab.type(field, text)
+  tab.press("enter")
+}

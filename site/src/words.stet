@@ -1,10 +1,11 @@
 // How the page writes its figures.
 import ./rules/doorways { LineUp }
+import ./rules/operator { Call }
 import ./rules/route { Move }
 import ./rules/scenery { Piece }
 import ./rules/schedule { second }
-import ./rules/spot { degree }
-import ./rules/turn { Turn }
+import ./rules/spot { degree, full_circle }
+import ./rules/turn { Turn, top_rate }
 
 // Minutes and seconds, to the nearest tenth.
 pub fn clock(tick: Int) -> Text {
@@ -15,6 +16,19 @@ pub fn clock(tick: Int) -> Text {
 pub fn angle(amount: Int) -> Text {
   whole = (amount.abs() + degree / 2) / degree
   if whole == 0 { "0°" } else if amount > 0 { "↻ {whole}°" } else { "↺ {whole}°" }
+}
+
+pub fn seconds(ticks: Int) -> Text { "{(F64(ticks) / F64(second)).to_fixed(1)} s" }
+
+// Spells out an angle that's a full circle or more.
+pub fn circles(degrees: Int) -> Text? {
+  if degrees < 360 { return none }
+  whole = (degrees / 360).with_noun("circle", "circles")
+  if degrees % 360 == 0 { whole } else { "{whole} + {degrees % 360}°" }
+}
+
+pub fn rpm(call: Call) -> Text {
+  "{(F64(top_rate(call.cue)) * 60.0 / F64(full_circle)).to_fixed(2)} rpm"
 }
 
 pub fn speed(meters_a_second: F64) -> Text { "{meters_a_second.to_fixed(2)} m/s" }

@@ -79,6 +79,11 @@ pub fn Work.move(self) -> Cue<Move>? {
   (try @scene.actors.get(actor)).moves.cues.get(i)
 }
 
+pub fn Work.timing(self) -> Timing? {
+  if @turn() is some(cue) { return Timing { start: cue.start, length: cue.length } }
+  @move().map(cue => Timing { start: cue.start, length: cue.length })
+}
+
 fn Work.remove(edit self) {
   match @selection {
     :nothing => {}

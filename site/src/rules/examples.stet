@@ -27,12 +27,12 @@ pub fn night_visitor() -> Scene {
       piece("Park bench", :bench, Spot.at(4550, 300), 1400),
       piece("Street lamp", :lamp, Spot.at(4700, 330), 400),
       piece("Gate lamp", :lamp, Spot.at(4700, 240), 400),
-      piece("Birch", :tree, Spot.at(4450, 20), 1000),
+      piece("Birch", :tree, Spot.at(4450, 55), 1000),
       piece("Rowan", :tree, Spot.at(4450, 105), 1000),
     ],
     actors: [
       actor("Ada", :sky, Spot.at(3700, 0), [hold(1, 14), walk(31, 34, :disk, Spot.at(1000, 90))]),
-      actor("Ben", :lime, Spot.at(1200, 20), [walk(39, 45, :disk, Spot.at(4000, 215))]),
+      actor("Ben", :lime, Spot.at(1400, 40), [walk(39, 45, :disk, Spot.at(4000, 215))]),
       actor("Cleo", :orchid, Spot.at(6000, 300), [walk(17, 22, :stage, Spot.at(1500, 310))]),
     ],
   }

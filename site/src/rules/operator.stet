@@ -1,10 +1,16 @@
 // The turns of both floors, in the order that the operator takes them.
 import ./revolve { Drive, Revolve }
 import ./schedule { Cue }
-import ./turn { Turn }
+import ./spot { to_meters, to_radians }
+import ./turn { Turn, top_rate }
 
 // `position` is the turn's place among those of its own floor.
 pub data Call { number: Int, drive: Drive, position: Size, cue: Cue<Turn> }
+
+// In meters a second, at the turn's fastest.
+pub fn Call.rim_speed(self, revolve: Revolve) -> F64 {
+  to_radians(top_rate(@cue)) * to_meters(revolve.rims.radius(@drive))
+}
 
 pub fn calls(revolve: Revolve) -> List<Call> {
   // Each turn is called once, just as it was planned.

@@ -69,8 +69,11 @@ view Block(target: Selection, timing: Timing, graph: Str, label: Str, children: 
     editor.drag_to(:set_timing(held.moved_by(pixels)))
   }
 
-  <button
-    class="plain block"
+  // A press on a real button would drop an entry that's half made in the inspector.
+  <div
+    role="button"
+    tabindex="0"
+    class="block"
     aria-label={label}
     aria-pressed={editor.selection == target}
     style.left="{percent(timing.start)}%"
@@ -85,15 +88,15 @@ view Block(target: Selection, timing: Timing, graph: Str, label: Str, children: 
       @grip = none
       editor.cancel_drag()
     }
-    // A pointer has already made its choice, and this block may since have become another cue's.
-    on.click={if event.click_count == 0 { editor.select(target) }}
+    on.click={editor.tap(target, event)}
+    on.keydown.enter={editor.select(target)}
   >
     <svg viewBox="0 -100 100 100" preserveAspectRatio="none" aria-hidden="true">
       <path d={graph}/>
     </svg>
     <span class="words">children()</span>
     <span class="handle"></span>
-  </button>
+  </div>
 }
 
 fn Grip.moved_by(self, pixels: F64) -> Timing {

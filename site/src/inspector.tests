@@ -1,0 +1,62 @@
+import test_tabs { css }
+import ./rehearsal { drill, enter, open_scene, place, seek }
+
+with test_tabs
+
+test "a turn of more than a circle goes the whole way, in the direction that's chosen" {
+  tab = open_scene(drill())
+  tab.press_in("Edit Q1", "enter")
+  enter(tab, "Turns by", "900")
+  tab.click("Counterclockwise")
+  expect tab.texts(css(".note"))
+    == ["2 circles + 180°", "Top speed is 6.00 rpm, or 1.88 m/s at the rim."]
+  seek(tab, 15)
+  expect tab.texts(css(".lane.disk .reading")) == ["↺ 540°"]
+  expect place(tab, "Sam") == "translate(0 -100)"
+}
+
+test "a gentle start begins slowly, and shrinks if the turn is too short for it" {
+  tab = open_scene(drill())
+  tab.press_in("Edit Q1", "enter")
+  enter(tab, "Gentle start", "10")
+  seek(tab, 4)
+  expect tab.texts(css(".lane.disk .reading")) == ["↻ 18°"]
+  expect tab.attribute(css(".lane.disk .block path"), "d") == "M0 0L40 -100L100 -100L100 0"
+  enter(tab, "Gentle stop", "5")
+  enter(tab, "Lasts", "6")
+  expect tab.is_visible("The turn only has time for 4.0 s and 2.0 s of those.")
+}
+
+test "a number that's out of range, or missing, is turned down" {
+  tab = open_scene(drill())
+  tab.press_in("Edit Q1", "enter")
+  enter(tab, "Turns by", "3601")
+  expect tab.is_visible("“Turns by” takes a number from 1 to 3600.")
+  enter(tab, "Lasts", "")
+  enter(tab, "Starts at", "590")
+  expect tab.is_visible("That would take the scene past ten minutes.")
+  expect ["Turns by", "Lasts", "Starts at"].map(it => tab.value(it)) == ["450", "25", "0"]
+  expect tab.is_disabled("Undo")
+}
+
+test "an entry that's left half made goes to its own cue, and not to the next one that's clicked" {
+  tab = open_scene(drill())
+  tab.click("Edit Q1")
+  tab.type("Turns by", "30")
+  if each(true, false) { tab.click("Edit Q2") } else { tab.tap("Edit Q2") }
+  expect tab.texts(css(".block"))[..2] == ["Q1 ↻ 30°", "Q2 ↺ 90°"] and tab.value("Turns by") == "90"
+}
+
+test "the flags follow the limit, and the size of the revolve" {
+  // The ring's edge is at 0.785 m/s as Wyn crosses it, and the disk's at 1.414.
+  tab = open_scene(drill())
+  for (limit, flags) in [("0.78", 2), ("0.79", 1), ("1.41", 1), ("1.42", 0)] {
+    enter(tab, "Edge limit", limit)
+    expect tab.count(css(".step.flagged")) == flags and tab.count(css(".from-disk .flag")) == flags
+  }
+
+  enter(tab, "Disk diameter", "6.2")
+  expect tab.count(css(".step.flagged")) == 1
+  enter(tab, "Ring diameter", "7")
+  expect tab.is_visible("“Ring diameter” takes a number from 7.2 to 12.")
+}

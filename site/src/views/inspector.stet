@@ -1,0 +1,60 @@
+// The form for whatever is selected.
+import ../editor
+import ../rules/crossings { highest_limit }
+import ../rules/revolve { Rims, largest_ring, narrowest_ring, smallest_disk }
+import ./fields { NameField, NumberField }
+import ./turn_form { TurnForm }
+
+pub view Inspector() {
+  <aside class="inspector panel" aria-label="Settings" tabindex="-1">
+    <Form key={editor.selection}/>
+  </aside>
+}
+
+view Form() {
+  match editor.selection {
+    :turn(drive, position) => if editor.calls.first_where(
+      it => it.drive == drive and it.position == position
+    ) is some(call) {
+      <TurnForm call={call}/>
+    }
+    else => <SceneForm/>
+  }
+}
+
+view SceneForm() {
+  rims = editor.revolve.rims
+
+  <header><h2>"The scene"</h2></header>
+  <p class="note">
+    "Press Play to watch it. Drag things on the plans and the timeline, or click one to edit it here."
+  </p>
+  <NameField label="Title" name={editor.title}/>
+  <NumberField
+    label="Disk diameter"
+    unit={:meters_across}
+    amount={rims.disk}
+    low={smallest_disk}
+    high={rims.ring - narrowest_ring}
+    on.set={editor.apply(:set_rims(Rims { ..rims, disk: value }))}
+  />
+  <NumberField
+    label="Ring diameter"
+    unit={:meters_across}
+    amount={rims.ring}
+    low={rims.disk + narrowest_ring}
+    high={largest_ring}
+    on.set={editor.apply(:set_rims(Rims { ..rims, ring: value }))}
+  />
+  <NumberField
+    label="Edge limit"
+    unit={:meters_a_second}
+    amount={editor.limit}
+    low={0}
+    high={highest_limit}
+    on.set={editor.apply(:set_limit(value))}
+  />
+  <p class="note beside">
+    "A step between floors that pass each other faster than this is flagged."
+  </p>
+}
