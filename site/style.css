@@ -100,3 +100,4 @@ h1 { margin: 0; font: 600 1.45rem / 1.15 var(--serif) }
 .note { margin: 0; font-size: 0.82rem; line-height: 1.35 }
 .note:not(.warning, .danger, .result) { color: var(--muted-foreground) }
 .beside { align-self: end }
+.chips { display: flex; flex-wrap: wrap; gap: 4px }

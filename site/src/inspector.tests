@@ -60,3 +60,55 @@ test "the flags follow the limit, and the size of the revolve" {
   enter(tab, "Ring diameter", "7")
   expect tab.is_visible("“Ring diameter” takes a number from 7.2 to 12.")
 }
+
+test "a new actor is named, placed on the ring, and made to look still" {
+  tab = open_scene(drill())
+  tab.click("Add an actor")
+  enter(tab, "Name", "  ")
+  expect tab.is_visible("“Name” takes from 1 to 40 characters.") and tab.value("Name") == "Actor 1"
+  enter(tab, "Name", " Zoe ")
+  enter(tab, "From center", "4")
+  enter(tab, "Bearing", "-90")
+  seek(tab, 15)
+  expect place(tab, "Zoe") == "translate(0 -400)"
+  seek(tab, 0)
+  tab.click("Add a hold for Zoe")
+  expect tab.texts(css(".result")) == ["Stroll: up to 0.63 m/s, on the ring."]
+  seek(tab, 15)
+  expect place(tab, "Zoe") == "translate(400 0)"
+  tab.click("Fix to the ring")
+  expect tab.texts(css(".result")) == ["No walking is needed."]
+}
+
+test "a walk says what it demands, and ends in the same place whatever it's fixed to" {
+  tab = open_scene(drill())
+  tab.press_in("Edit Wyn's move 1", "enter")
+  expect tab.texts(css(".result, .danger")) == [
+    "Walk: up to 1.37 m/s, on the disk.",
+    "At 0:13.0, the step onto the disk is over an edge moving at 1.42 m/s.",
+  ]
+  tab.click("Fix to the disk")
+  seek(tab, 14)
+  expect place(tab, "Wyn") == "translate(0 200)" and tab.value("Bearing") == "108"
+  tab.click("Delete")
+  expect place(tab, "Wyn") == "translate(0 600)" and tab.count(css(".step")) == 0
+}
+
+test "scenery that stands across an edge gets a warning" {
+  tab = open_scene(drill())
+  tab.click("Add scenery")
+  tab.click("Wall")
+  expect tab.count(css(".inspector .warning")) == 0
+  enter(tab, "Width", "3")
+  enter(tab, "Swivel", "90")
+  expect tab.is_visible("It stands across an edge, so a turn would drag it apart.")
+}
+
+test "a deleted actor comes back with their moves" {
+  tab = open_scene(drill())
+  tab.click("Edit Hal")
+  tab.click("Delete")
+  expect tab.texts(css(".lane.actor .name")) == ["Sam", "Wyn"]
+  tab.click("Undo")
+  expect tab.value("Name") == "Hal" and tab.is_visible("Edit Hal's move 1")
+}

@@ -1,6 +1,7 @@
 // How the page writes its figures.
 import ./rules/doorways { LineUp }
 import ./rules/operator { Call }
+import ./rules/revolve { Floor }
 import ./rules/route { Move }
 import ./rules/scenery { Piece }
 import ./rules/schedule { second }
@@ -32,6 +33,12 @@ pub fn rpm(call: Call) -> Text {
 }
 
 pub fn speed(meters_a_second: F64) -> Text { "{meters_a_second.to_fixed(2)} m/s" }
+
+pub fn edge_speed(centimeters_a_second: Int) -> Text { speed(F64(centimeters_a_second) / 100.0) }
+
+pub fn frame_name(frame: Floor) -> Text {
+  if frame == :stage { "the audience's view" } else { "the {frame.name}" }
+}
 
 pub fn turn_label(planned: Turn) -> Text {
   angle(planned.direction.sign * planned.degrees * degree)

@@ -53,7 +53,12 @@ view Block(target: Selection, timing: Timing, graph: Str, label: Str, children: 
     track = page.rect(".ruler .track") else return
     if not editor.begin_drag(target, event) { return }
     ticks_per_pixel = F64(editor.length) / track.width
-    @grip = Grip { x: event.client_x, ticks_per_pixel, timing, is_by_end: not event.target_is_self }
+    @grip = Grip {
+      x: event.client_x,
+      ticks_per_pixel,
+      timing: editor.work.timing() else timing,
+      is_by_end: not event.target_is_self,
+    }
   }
 
   fn follow(event: PointerEvent) {

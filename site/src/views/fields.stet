@@ -6,7 +6,7 @@ import ../editor
 import ../rules/changes { Timing }
 import ../rules/scenery { Name, longest_name }
 import ../rules/schedule { last_tick, second, shortest_cue, tenth }
-import ../rules/spot { meter }
+import ../rules/spot { Spot, degree, meter, stage_radius }
 
 // `size` is how many of the rules' own units make one of these. Entries are rounded to `grain`.
 pub table Unit    | symbol: Str | size: Int | grain: Int {
@@ -77,6 +77,25 @@ pub view TimingFields(timing: Timing) {
     low={shortest_cue}
     high={last_tick}
     on.set={editor.apply(:set_timing(Timing { ..timing, length: value }))}
+  />
+}
+
+pub view SpotFields(spot: Spot) {
+  <NumberField
+    label="From center"
+    unit={:meters}
+    amount={spot.radius}
+    low={0}
+    high={stage_radius}
+    on.set={editor.apply(:set_spot(Spot { ..spot, radius: value }))}
+  />
+  <NumberField
+    label="Bearing"
+    unit={:degrees}
+    amount={(spot.bearing + degree / 2) / degree % 360}
+    low={-360}
+    high={360}
+    on.set={editor.apply(:set_spot(Spot.at(spot.radius, value)))}
   />
 }
 

@@ -3,6 +3,8 @@ import ../editor
 import ../rules/crossings { highest_limit }
 import ../rules/revolve { Rims, largest_ring, narrowest_ring, smallest_disk }
 import ./fields { NameField, NumberField }
+import ./move_form { MoveForm }
+import ./placed_forms { ActorForm, PieceForm }
 import ./turn_form { TurnForm }
 
 pub view Inspector() {
@@ -18,7 +20,12 @@ view Form() {
     ) is some(call) {
       <TurnForm call={call}/>
     }
-    else => <SceneForm/>
+    :piece(i) => if editor.scenery.get(i) is some(piece) { <PieceForm piece={piece}/> }
+    :actor(i) => if editor.actors.get(i) is some(actor) { <ActorForm actor={actor}/> }
+    :move(actor, move) => if editor.blockings.get(actor) is some(blocking) {
+      <MoveForm blocking={blocking} move={move}/>
+    }
+    :nothing => <SceneForm/>
   }
 }
 
@@ -57,4 +64,11 @@ view SceneForm() {
   <p class="note beside">
     "A step between floors that pass each other faster than this is flagged."
   </p>
+  <div class="whole chips" role="group" aria-label="Scenery">
+    for i, piece in editor.scenery key i {
+      <button class="small" aria-label="Edit {piece.name}" on.click={editor.select(:piece(i))}>
+        {piece.name}
+      </button>
+    }
+  </div>
 }

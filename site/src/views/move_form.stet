@@ -1,0 +1,63 @@
+import ../editor
+import ../rules/blocking { Blocking }
+import ../rules/changes { Timing }
+import ../rules/pace { Gait, Stretch }
+import ../rules/revolve { Floor }
+import ../rules/route { Move }
+import ../words
+import ./fields { Heading, SpotFields, TimingFields }
+
+pub view MoveForm(blocking: Blocking, move: Size) {
+  cue = blocking.actor.moves.cues.get(move) else return
+  verb = if cue.what.mark is none { "holds" } else { "walks" }
+
+  <Heading title="{blocking.actor.name} {verb}"/>
+  <div class="segmented whole" role="group" aria-label="Fixed to">
+    for frame in [Floor.stage, Floor.disk, Floor.ring] {
+      <button
+        aria-label="Fix to {words.frame_name(frame)}"
+        aria-pressed={frame == cue.what.frame}
+        on.click={editor.apply(:set_frame(frame))}
+      >
+        {frame_label(frame)}
+      </button>
+    }
+  </div>
+  <p class="note">{explanation(cue.what)}</p>
+  <TimingFields timing={Timing { start: cue.start, length: cue.length }}/>
+  if cue.what.mark is some(mark) { <SpotFields spot={mark}/> }
+  <Demand stretches={blocking.stretches[move]}/>
+  for i, crossing in blocking.crossings_in(move).filter(it => it.is_flagged) key i {
+    <p class="note danger">
+      "At {words.clock(crossing.tick)}, the step onto the {crossing.onto().name} is over an edge moving at {words.edge_speed(crossing.speed)}."
+    </p>
+  }
+}
+
+view Demand(stretches: [Stretch]) {
+  hardest = stretches.max_by(it => it.top_speed().sort_key()) else return
+  gait = Gait.at(hardest.top_speed())
+
+  <p class="note result" class.warning={gait is :run | :impossible}>
+    if gait == :still {
+      "No walking is needed."
+    } else {
+      "{gait.label}: up to {words.speed(hardest.top_speed())}, on the {hardest.floor.name}."
+    }
+  </p>
+}
+
+table frame_label(frame: Floor) -> Str {
+  :stage => "Audience's view"
+  :disk  => "Disk"
+  :ring  => "Ring"
+}
+
+fn explanation(move: Move) -> Text {
+  match (move.mark, move.frame) {
+    (none, :stage) => "They walk against the floor, and seem to stay in one place."
+    (none, floor) => "They keep level with one part of the {floor.name}."
+    (_, :stage) => "It looks straight. Drag the ✕ to where it should end."
+    (_, floor) => "It's straight on the {floor.name}, which carries the ✕ where it ends."
+  }
+}
