@@ -18,6 +18,8 @@ pub live tick: Tick = @position.to_int_clamped(0, editor.length)
 pub fn seek(wanted: Int) { @position = F64(wanted.clamp(0, editor.length)) }
 pub fn set_tempo(wanted: Tempo) { @tempo = wanted }
 
+pub fn pause() { @is_playing = false }
+
 pub fn toggle() {
   if not @is_playing and @tick == editor.length { seek(0) }
   @is_playing = not @is_playing

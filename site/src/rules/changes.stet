@@ -84,6 +84,18 @@ pub fn Work.timing(self) -> Timing? {
   @move().map(cue => Timing { start: cue.start, length: cue.length })
 }
 
+// Where the audience now sees the spot that `drop_at` would move.
+pub fn Work.selected_spot(self, now: Tick) -> Spot? {
+  match @selection {
+    :piece(i) => @scene.revolve.carried((try @scene.scenery.get(i)).spot, 0, now)
+    :actor(i) => @scene.revolve.carried((try @scene.actors.get(i)).opening, 0, now)
+    else => {
+      move = (try @move()).what
+      @scene.revolve.seen(try move.mark, move.frame, now)
+    }
+  }
+}
+
 fn Work.remove(edit self) {
   match @selection {
     :nothing => {}

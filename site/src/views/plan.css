@@ -1,6 +1,6 @@
 .token circle { fill: currentColor; stroke: #111; stroke-width: 5 }
 
-.token text {
+text {
   fill: currentColor;
   stroke: #111;
   stroke-width: 8;
@@ -20,3 +20,15 @@
   stroke-linejoin: round;
   pointer-events: none;
 }
+
+.token { cursor: pointer }
+.movable { cursor: grab }
+.token.selected circle { stroke: #fff }
+
+.halo { fill: transparent; stroke-width: 4; stroke-dasharray: 12 8 }
+.piece:hover .halo { stroke: #fff6 }
+.plan .selected .halo { stroke: #fff }
+.plan .straddling .halo { fill: #ff6b6133; stroke: var(--flag) }
+
+.spike { color: #fff }
+.spike path { stroke: #fff; stroke-width: 10; stroke-linecap: round }

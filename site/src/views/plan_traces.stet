@@ -10,6 +10,7 @@ pub view Footprints(floor: Floor) {
   for i, blocking in editor.blockings key i {
     <path
       class="footprints"
+      class.faded={is_faded(i)}
       data-name={blocking.actor.name}
       style.color={blocking.actor.costume.color}
       d={traces.footprints(blocking, floor)}
@@ -18,10 +19,19 @@ pub view Footprints(floor: Floor) {
 }
 
 // An actor's moves as they look from this floor, with a sign at each flagged step.
-pub view Paths(blocking: Blocking, frame: Floor) {
-  <g class="paths" data-name={blocking.actor.name} style.color={blocking.actor.costume.color}>
+pub view Paths(actor: Size, blocking: Blocking, frame: Floor) {
+  <g
+    class="paths"
+    class.faded={is_faded(actor)}
+    data-name={blocking.actor.name}
+    style.color={blocking.actor.costume.color}
+  >
     for i, leg in blocking.route.legs key i {
-      <path class="leg" d={traces.path(blocking.route, frame, leg.start, leg.end)}/>
+      <path
+        class="leg"
+        class.selected={editor.selection == :move(actor, i)}
+        d={traces.path(blocking.route, frame, leg.start, leg.end)}
+      />
     }
     for i, crossing in blocking.crossings key i {
       if not crossing.is_flagged { continue }
@@ -33,6 +43,8 @@ pub view Paths(blocking: Blocking, frame: Floor) {
     }
   </g>
 }
+
+fn is_faded(actor: Size) -> Bool { (editor.selection.actor_position() else actor) != actor }
 
 // Light spills through each doorway that's in line at this moment.
 pub view Beams(camera: Int) {
