@@ -101,3 +101,12 @@ h1 { margin: 0; font: 600 1.45rem / 1.15 var(--serif) }
 .note:not(.warning, .danger, .result) { color: var(--muted-foreground) }
 .beside { align-self: end }
 .chips { display: flex; flex-wrap: wrap; gap: 4px }
+
+.sheets { padding: 4px 14px 14px }
+.sheet > .note { margin-bottom: 10px }
+.sheet td { font-variant-numeric: tabular-nums }
+
+@media screen {
+  .print-only { display: none }
+  .sheet .rows { max-height: 60vh }
+}

@@ -2,6 +2,7 @@ import widgets/toasts
 import widgets/tooltips
 import ./views/inspector { Inspector }
 import ./views/previews { Previews }
+import ./views/sheets { Sheets }
 import ./views/timeline { Timeline }
 import ./views/top_bar { TopBar }
 import ./views/transport { Transport }
@@ -15,6 +16,7 @@ view Page() {
         <Transport/>
         <Timeline/>
       </section>
+      <Sheets/>
     </main>
     <Inspector/>
     <toasts.ToastList/>

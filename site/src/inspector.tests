@@ -8,7 +8,7 @@ test "a turn of more than a circle goes the whole way, in the direction that's c
   tab.press_in("Edit Q1", "enter")
   enter(tab, "Turns by", "900")
   tab.click("Counterclockwise")
-  expect tab.texts(css(".note"))
+  expect tab.texts(css(".inspector .note"))
     == ["2 circles + 180°", "Top speed is 6.00 rpm, or 1.88 m/s at the rim."]
   seek(tab, 15)
   expect tab.texts(css(".lane.disk .reading")) == ["↺ 540°"]

@@ -11,6 +11,8 @@ pub type Limit = Int where 0 <= it <= highest_limit
 // The step is taken between `tick` and the next one, over the outer edge of `edge`.
 pub data Crossing { tick: Tick, edge: Drive, is_inward: Bool, speed: Int, is_flagged: Bool }
 
+pub fn Crossing.landing(self) -> Tick { @tick + 1 }
+
 pub fn Crossing.from(self) -> Floor {
   if @is_inward { outside(@edge) } else { @edge.floor }
 }

@@ -56,7 +56,7 @@ pub data Stretch { start: Tick, end: Tick, floor: Floor, samples: List<Sample> }
 
 // `crossings` may include those of the actor's other legs.
 pub fn stretches(revolve: Revolve, leg: Leg, crossings: [Crossing]) -> List<Stretch> {
-  landings = crossings.map(it => it.tick + 1).filter(tick => leg.start < tick < leg.end)
+  landings = crossings.map(it => it.landing()).filter(tick => leg.start < tick < leg.end)
   var found = List<Stretch>()
   var start = leg.start
   for end in landings + [leg.end] {

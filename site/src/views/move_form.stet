@@ -29,7 +29,7 @@ pub view MoveForm(blocking: Blocking, move: Size) {
   <Demand stretches={blocking.stretches[move]}/>
   for i, crossing in blocking.crossings_in(move).filter(it => it.is_flagged) key i {
     <p class="note danger">
-      "At {words.clock(crossing.tick)}, the step onto the {crossing.onto().name} is over an edge moving at {words.edge_speed(crossing.speed)}."
+      "At {words.clock(crossing.landing())}, the step onto the {crossing.onto().name} is over an edge moving at {words.edge_speed(crossing.speed)}."
     </p>
   }
 }

@@ -35,7 +35,7 @@ pub view Paths(actor: Size, blocking: Blocking, frame: Floor) {
     }
     for i, crossing in blocking.crossings key i {
       if not crossing.is_flagged { continue }
-      place = traces.place(blocking.route, frame, crossing.tick + 1)
+      place = traces.place(blocking.route, frame, crossing.landing())
       <g class="flag" transform="translate({units(place.x)} {units(place.y)})">
         <path class="sign" d="M0 -28L28 20H-28z"/>
         <path class="mark" d="M0 -11V3M0 12v0"/>

@@ -5,7 +5,7 @@ import ./plan { Plan }
 pub view Previews() {
   var ridden = Drive.disk
 
-  <div class="previews">
+  <div id="previews" class="previews">
     <figure class="preview panel">
       <figcaption><strong>"From above"</strong>"The audience stays put."</figcaption>
       <Plan frame={:stage} label="The stage from above"/>

@@ -1,0 +1,130 @@
+// The rows of the four sheets, in the words that they're printed in.
+import fields { Fields }
+import ./rules/blocking { Blocking }
+import ./rules/doorways { LineUp }
+import ./rules/operator { Call }
+import ./rules/pace { Gait, Stretch }
+import ./rules/revolve { Revolve }
+import ./rules/scenery { Piece }
+import ./rules/spot { degree }
+import ./rules/turn { shape_of }
+import ./words
+
+pub data CueRow {
+  tick: Int,
+  cue: Text,
+  floor: Text,
+  turn: Text,
+  build: Text,
+  top: Text,
+  slow: Text,
+  stop: Text,
+  notch: Text,
+}
+
+pub CueRow is Fields
+
+pub data WalkRow {
+  id: Text,
+  tick: Int,
+  actor: Text,
+  move: Text,
+  floor: Text,
+  facing: Text,
+  distance: Text,
+  average: Text,
+  top: Text,
+  gait: Gait,
+}
+
+pub WalkRow is Fields
+
+pub data StepRow { id: Text, tick: Int, actor: Text, step: Text, speed: Text, is_flagged: Bool }
+pub StepRow is Fields
+
+pub data DoorwayRow { id: Text, tick: Int, pair: Text, opens: Text, closes: Text, lasts: Text }
+pub DoorwayRow is Fields
+
+pub fn cue_row(call: Call, revolve: Revolve) -> CueRow {
+  (cue, shape) = (call.cue, shape_of(call.cue))
+  circles = words.circles(cue.what.degrees).map(it => " ({it})") else ""
+  CueRow {
+    tick: cue.start,
+    cue: "Q{call.number}",
+    floor: call.drive.label,
+    turn: "{cue.what.direction.label} {cue.what.degrees}°{circles}",
+    build: if shape.rise == 0 { "At once" } else { words.seconds(shape.rise) },
+    top: words.rpm(call),
+    slow: if shape.fall == 0 { "Dead stop" } else { words.clock(cue.end() - shape.fall) },
+    stop: words.clock(cue.end()),
+    notch: "{(revolve.angle(call.drive.floor, cue.end()) / degree).floor_mod(360)}°",
+  }
+}
+
+pub fn walk_rows(blockings: [Blocking]) -> List<WalkRow> {
+  var rows = List<WalkRow>()
+  for actor, blocking in blockings {
+    for move, stretches in blocking.stretches {
+      for stretch in stretches {
+        rows.push(walk_row("{actor} {stretch.start}", blocking, move, stretch))
+      }
+    }
+  }
+
+  rows.sorted_by(row => row.tick)
+}
+
+fn walk_row(id: Str, blocking: Blocking, move: Size, stretch: Stretch) -> WalkRow {
+  WalkRow {
+    id,
+    tick: stretch.start,
+    actor: blocking.actor.name,
+    move: words.move_label(blocking.actor.moves.cues[move].what),
+    floor: stretch.floor.name,
+    facing: facing(stretch.headings()),
+    distance: "{stretch.distance().to_fixed(1)} m in {words.seconds(stretch.end - stretch.start)}",
+    average: words.speed(stretch.average_speed()),
+    top: words.speed(stretch.top_speed()),
+    gait: Gait.at(stretch.top_speed()),
+  }
+}
+
+fn facing(headings: [Text]) -> Text {
+  match headings.size {
+    0 => "any way"
+    1..=3 => headings.join(" → ")
+    else => "{headings[0]} → {headings[1]} … {headings[headings.size - 1]}"
+  }
+}
+
+pub fn step_rows(blockings: [Blocking]) -> List<StepRow> {
+  var rows = List<StepRow>()
+  for blocking in blockings {
+    for crossing in blocking.crossings {
+      rows.push(StepRow {
+        id: "{rows.size}",
+        tick: crossing.landing(),
+        actor: blocking.actor.name,
+        step: "{crossing.from().name} → {crossing.onto().name}",
+        speed: words.edge_speed(crossing.speed),
+        is_flagged: crossing.is_flagged,
+      })
+    }
+  }
+
+  rows.sorted_by(row => row.tick)
+}
+
+pub fn doorway_rows(line_ups: [LineUp], scenery: [Piece]) -> List<DoorwayRow> {
+  List.filled_by(line_ups.size, i => {
+    line_up = line_ups[i]
+    DoorwayRow {
+      id: "{i}",
+      tick: line_up.best,
+      pair: words.pair(line_up, scenery),
+      opens: words.clock(line_up.opens),
+      closes: line_up.closes.map(it => words.clock(it)) else "The end",
+      lasts: line_up.closes.map(it => words.seconds(it - line_up.opens)) else "They stay in line",
+    }
+  })
+}

@@ -1,0 +1,163 @@
+// What the page hands to the operator and the cast. A printout has all four sheets.
+import extra/data_table { Column, column }
+import widgets/tabs
+import ../editor
+import ../playback
+import ../sheet_rows
+import ../words
+
+table Sheet | title: Str {
+  cues      | "Operator cues"
+  walks     | "Walking speeds"
+  steps     | "Steps across edges"
+  doorways  | "Doorways"
+}
+
+pub view Sheets() {
+  var shown = Sheet.cues
+
+  <section class="sheets panel" aria-label="Sheets">
+    <tabs.Tabs
+      id="sheets"
+      aria-label="Sheets"
+      items={Sheet.all}
+      selected={@shown}
+      on.select={@shown = value}
+    >
+      view label(sheet) { {sheet.title} }
+    </tabs.Tabs>
+    <tabs.Panel id="sheets">
+      for sheet in Sheet.all {
+        <div class="sheet sheet-{sheet.name}" class.print-only={sheet != @shown}>
+          <h2 class="print-only">{sheet.title}</h2>
+          match sheet {
+            :cues => <Cues/>
+            :walks => <Walks/>
+            :steps => <Steps/>
+            :doorways => <Doorways/>
+          }
+        </div>
+      }
+    </tabs.Panel>
+  </section>
+}
+
+fn unsorted(columns: [(Str, Str)]) -> List<Column> {
+  columns.map(((field, label)) => column(field, label, sortable: false))
+}
+
+view Cues() {
+  live columns = unsorted([
+    ("cue", "Cue"), ("tick", "Go"), ("floor", "Floor"), ("turn", "Turn"), ("build", "Build over"),
+    ("top", "To"), ("slow", "Slow from"), ("stop", "Stop at"), ("notch", "Notch at"),
+  ])
+  live rows = editor.calls.map(call => sheet_rows.cue_row(call, editor.revolve))
+  live table = data_table.table(@rows, row => row.cue, @columns, is_paged: false)
+
+  <p class="note">
+    "Each floor's notch starts at the front, and its bearing goes clockwise from there. Count the circles, since the notch can't show them."
+  </p>
+  <data_table.Table
+    table={@table}
+    label="The operator's cues"
+    class="rows"
+    empty="Nothing turns yet. Add a turn on the timeline."
+  >
+    view cell(row, field) {
+      if field == "tick" { <TimeLink tick={row.tick}/> } else { {@table.cell_text(row, field)} }
+    }
+  </data_table.Table>
+}
+
+view Walks() {
+  live columns = [column("tick", "From"), column("actor", "Actor")] + unsorted([
+    ("move", "Move"), ("floor", "On the"), ("facing", "Facing"), ("distance", "Covers"),
+    ("average", "Average"), ("top", "Fastest"), ("gait", "Pace"),
+  ])
+  live rows = sheet_rows.walk_rows(editor.blockings)
+  live table = data_table.table(@rows, row => row.id, @columns, is_paged: false)
+
+  <p class="note">
+    "These are speeds over the floor underfoot, so they can be paced out in any room. Left and right are the actors' own, as they face the audience."
+  </p>
+  <data_table.Table
+    table={@table}
+    label="The actors' speeds"
+    class="rows"
+    empty="Nobody moves yet. Give an actor a walk or a hold."
+  >
+    view cell(row, field) {
+      match field {
+        "tick" => <TimeLink tick={row.tick}/>
+        "gait" => <span
+          class="badge"
+          class.warning={row.gait == :run}
+          class.danger={row.gait == :impossible}
+        >
+          {row.gait.label}
+        </span>
+        else => "{@table.cell_text(row, field)}"
+      }
+    }
+  </data_table.Table>
+}
+
+view Steps() {
+  live columns = [column("tick", "At"), column("actor", "Actor")]
+    + unsorted([("step", "Step"), ("speed", "Edge speed"), ("is_flagged", "Flag")])
+  live rows = sheet_rows.step_rows(editor.blockings)
+  live table = data_table.table(@rows, row => row.id, @columns, is_paged: false)
+
+  <p class="note">
+    "An edge's speed is how fast its two sides slide past each other. The limit is {words.edge_speed(editor.limit)}."
+  </p>
+  <data_table.Table
+    table={@table}
+    label="The steps between floors"
+    class="rows"
+    empty="Nobody steps from one floor to another."
+  >
+    view cell(row, field) {
+      match field {
+        "tick" => <TimeLink tick={row.tick}/>
+        "is_flagged" if row.is_flagged => <span class="badge danger">"Over the limit"</span>
+        "is_flagged" => <span class="muted">"Within the limit"</span>
+        else => "{@table.cell_text(row, field)}"
+      }
+    }
+  </data_table.Table>
+}
+
+view Doorways() {
+  live columns = [column("tick", "Best at"), column("pair", "In line")]
+    + unsorted([("opens", "From"), ("closes", "Until"), ("lasts", "For")])
+  live rows = sheet_rows.doorway_rows(editor.line_ups, editor.scenery)
+  live table = data_table.table(@rows, row => row.id, @columns, is_paged: false)
+
+  <p class="note">
+    "Doorways on different floors are in line while a path 0.5 m wide, running straight out from the center, fits through both."
+  </p>
+  <data_table.Table
+    table={@table}
+    label="The doorways that line up"
+    class="rows"
+    empty="No doorways line up. Put one on the disk or the ring, and turn it."
+  >
+    view cell(row, field) {
+      if field == "tick" { <TimeLink tick={row.tick}/> } else { {@table.cell_text(row, field)} }
+    }
+  </data_table.Table>
+}
+
+// A time that takes the previews to that moment.
+view TimeLink(tick: Int) {
+  fn show() {
+    playback.pause()
+    playback.seek(tick)
+    Window.scroll_into_view("previews")
+  }
+
+  <button class="link" aria-label="Show {words.clock(tick)}" on.click={show()}>
+    {words.clock(tick)}
+  </button>
+}
