@@ -1,7 +1,9 @@
+import widgets/toasts
 import ../editor
 import ../rules/blocking { Blocking }
 import ../rules/changes { Timing }
 import ../rules/pace { Gait, Stretch }
+import ../rules/retiming
 import ../rules/revolve { Floor }
 import ../rules/route { Move }
 import ../words
@@ -32,6 +34,18 @@ pub view MoveForm(blocking: Blocking, move: Size) {
       "At {words.clock(crossing.landing())}, the step onto the {crossing.onto().name} is over an edge moving at {words.edge_speed(crossing.speed)}."
     </p>
   }
+  if blocking.crossings_in(move).any(it => it.is_flagged) {
+    <button class="whole" on.click={retime(blocking, move)}>"Find a start with no flags"</button>
+  }
+}
+
+fn retime(blocking: Blocking, move: Size) {
+  start = retiming.unflagged_start(blocking, move, editor.limit) else return toasts.show(
+    "No free start was found within a minute of this one. Try a slower turn.",
+    kind: :warning,
+  )
+  editor.apply(:set_timing(Timing { start, length: blocking.actor.moves.cues[move].length }))
+  toasts.show("{blocking.actor.name} now sets off at {words.clock(start)}.", kind: :success)
 }
 
 view Demand(stretches: [Stretch]) {

@@ -1,7 +1,12 @@
 import icons { Icon }
 import ../editor
 import ../playback { Tempo }
+import ../rules/blocking
+import ../rules/schedule { second }
+import ../rules/turn { shape_of }
 import ../words
+
+const standby = 5 * second
 
 pub view Transport() {
   <div class="transport">
@@ -33,5 +38,46 @@ pub view Transport() {
         </button>
       }
     </div>
+    <CueLights/>
+    <Flags/>
   </div>
+}
+
+// These call the cues as a stage manager would, so that an operator can practice along.
+view CueLights() {
+  for call in editor.calls key call.number {
+    (to_go, to_stop) = (call.cue.start - playback.tick, call.cue.end() - playback.tick)
+    if to_go > standby or to_stop <= 0 { continue }
+    <span class="badge cue-light" class.warning={to_go > 0} class.success={to_go <= 0}>
+      "Q{call.number} {call.drive.name}: "
+      if to_go > 0 {
+        "stand by, {to_go.ceil_div(second)}"
+      } else if to_stop <= shape_of(call.cue).fall {
+        "slow down"
+      } else {
+        "go"
+      }
+    </span>
+  }
+}
+
+// Each press goes on to the next flagged step.
+view Flags() {
+  live flags = blocking.flags(editor.blockings)
+
+  fn show_next() {
+    shown = (playback.tick, editor.selection.actor_position() else 0)
+    flag = @flags.first_where(it => (it.tick, it.actor) > shown) else (@flags.first() else return)
+    playback.pause()
+    playback.seek(flag.tick)
+    editor.select(:move(flag.actor, flag.move))
+  }
+
+  if @flags.is_empty() {
+    <span class="flags status success">"No flagged steps"</span>
+  } else {
+    <button class="flags small" on.click={show_next()}>
+      <Icon name={icons.triangle_alert}/>{@flags.size.with_noun("flagged step", "flagged steps")}
+    </button>
+  }
 }
