@@ -37,7 +37,8 @@
   grid-column: 1 / -1;
 }
 
-.tools { display: flex; flex-wrap: wrap; gap: 4px; margin-left: auto }
+.tools { display: flex; flex-wrap: wrap; gap: 4px }
+.file-tools { margin-left: auto }
 
 .app > main { display: grid; grid-template-columns: minmax(0, 1fr); gap: 12px; align-content: start }
 

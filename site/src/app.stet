@@ -1,3 +1,4 @@
+import widgets/dialog
 import widgets/toasts
 import widgets/tooltips
 import ./views/inspector { Inspector }
@@ -19,6 +20,7 @@ view Page() {
       <Sheets/>
     </main>
     <Inspector/>
+    <dialog.ConfirmDialog/>
     <toasts.ToastList/>
     <tooltips.Tooltips/>
   </div>

@@ -1,6 +1,7 @@
 // The scene that's being edited, and what's worked out from it.
 import storage
 import extra/undo { History }
+import widgets/dialog
 import widgets/toasts
 import ./playback
 import ./rules/additions { NoRoom }
@@ -9,7 +10,7 @@ import ./rules/changes { Change, Selection, Work }
 import ./rules/doorways
 import ./rules/examples
 import ./rules/operator
-import ./rules/scene { most_actors, most_pieces }
+import ./rules/scene { Scene, most_actors, most_pieces }
 import ./rules/schedule { OutOfTime }
 
 // `draft` is how things would be if the pointer were let go now. Nothing is saved until it is.
@@ -37,6 +38,7 @@ pub live calls = operator.calls(@revolve)
 // This waits for a drag to end, so that the timeline doesn't stretch under the pointer.
 pub live length = @saved.value.length()
 
+pub live is_unreadable = @saved.is_unreadable
 pub live can_undo = @history.can_undo()
 pub live can_redo = @history.can_redo()
 
@@ -57,6 +59,25 @@ pub fn apply(change: Change) {
   }
 
   commit(changed)
+}
+
+// The browser keeps only one scene, and Undo doesn't outlast a reload. So this asks before it
+// replaces one that someone has worked on.
+pub action open(scene: Scene) {
+  queue if running
+
+  current = @settled.scene
+  if current != scene and current != examples.empty() and not examples.all().has(current) {
+    detail =
+      "This browser keeps one scene at a time. To keep this one too, cancel and save it as a file."
+    if not await dialog.confirm("Replace “{current.title}”?", detail: detail, accept: "Replace") {
+      return
+    }
+  }
+
+  commit(Work { scene })
+  playback.pause()
+  playback.seek(0)
 }
 
 pub fn undo() {
