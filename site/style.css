@@ -107,6 +107,9 @@ h1 { margin: 0; font: 600 1.45rem / 1.15 var(--serif) }
 .sheet > .note { margin-bottom: 10px }
 .sheet td { font-variant-numeric: tabular-nums }
 
+.help { width: 38rem }
+.help li + li { margin-top: 6px }
+
 @media screen {
   .print-only { display: none }
   .sheet .rows { max-height: 60vh }

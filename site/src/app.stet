@@ -1,6 +1,7 @@
 import widgets/dialog
 import widgets/toasts
 import widgets/tooltips
+import ./keys
 import ./views/inspector { Inspector }
 import ./views/previews { Previews }
 import ./views/sheets { Sheets }
@@ -9,7 +10,7 @@ import ./views/top_bar { TopBar }
 import ./views/transport { Transport }
 
 view Page() {
-  <div class="app dark">
+  <div class="app dark" on.keydown={keys.press(event)}>
     <TopBar/>
     <Previews/>
     <main>

@@ -5,6 +5,7 @@ import ../editor
 import ../rules/examples
 import ../rules/scenery { Kind }
 import ../scene_files
+import ./help { Help }
 
 pub view TopBar() {
   <header>
@@ -50,6 +51,8 @@ view EditTools() {
 }
 
 view FileTools() {
+  var shows_help = false
+
   <Menu class="ghost">
     view label() { "New" <Icon name={icons.chevron_down}/> }
     <MenuItem on.click={editor.open(examples.empty())}>"An empty stage"</MenuItem>
@@ -66,4 +69,6 @@ view FileTools() {
     "Open"
   </FileButton>
   <button class="ghost" on.click={scene_files.download()}>"Save file"</button>
+  <button class="ghost" on.click={@shows_help = true}>"Help"</button>
+  if @shows_help { <Help on.close={@shows_help = false}/> }
 }

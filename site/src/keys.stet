@@ -1,0 +1,58 @@
+import widgets/shortcuts { Command, Listener }
+import ./editor
+import ./playback
+import ./rules/changes { Timing }
+import ./rules/schedule { nearest_tenth, second, tenth }
+
+pub type Action =
+  | play
+  | rewind
+  | skip(ticks: Int)
+  | nudge(ticks: Int)
+  | remove
+  | let_go
+  | undo
+  | redo
+
+pub const commands: List<Command<Action>> = [
+  Command { id: :play, label: "Play or pause", keys: "space" },
+  Command { id: :rewind, label: "Go to the start", keys: "0" },
+  Command { id: :skip(-second), label: "Go back a second", keys: "left" },
+  Command { id: :skip(second), label: "Go on a second", keys: "right" },
+  Command { id: :nudge(-tenth), label: "Make the cue earlier", keys: "[" },
+  Command { id: :nudge(tenth), label: "Make the cue later", keys: "]" },
+  Command { id: :remove, label: "Delete the selection", keys: "delete" },
+  Command { id: :let_go, label: "Let go, or cancel a drag", keys: "escape" },
+  Command { id: :undo, label: "Undo", keys: "mod+z" },
+  Command { id: :redo, label: "Redo", keys: "mod+shift+z" },
+]
+
+var listener = Listener()
+
+pub fn press(event: KeyEvent) {
+  if is_for_the_focus(event) { return }
+  chosen = @listener.press(event, commands) else return
+  match chosen {
+    :play => playback.toggle()
+    :rewind => playback.seek(0)
+    :skip(ticks) => playback.seek(playback.tick + ticks)
+    :nudge(ticks) => if editor.work.timing() is some(timing) {
+      editor.apply(:set_timing(Timing { ..timing, start: nearest_tenth(timing.start + ticks) }))
+    }
+    :remove => editor.apply(:remove)
+    :let_go => editor.select(:nothing)
+    :undo => editor.undo()
+    :redo => editor.redo()
+  }
+}
+
+// A control that has the focus keeps the keys that work it.
+fn is_for_the_focus(event: KeyEvent) -> Bool {
+  owners = match event.key {
+    " " => "button:focus"
+    "ArrowLeft" | "ArrowRight" => "input:focus, [role=tab]:focus, [role=menuitem]:focus"
+    else => return false
+  }
+
+  not Window.find(owners, "id").is_empty()
+}

@@ -1,0 +1,47 @@
+import test_tabs { css }
+import ./rehearsal { drill, open_scene, place }
+
+with test_tabs
+
+test "a cue is nudged, deleted and brought back by the keys" {
+  tab = open_scene(drill())
+  tab.press_in("Edit Q2", "enter")
+  for key in ["]", "]", "]", "["] { tab.press(key) }
+  expect tab.value("Starts at") == "5.2"
+  tab.press("delete")
+  expect not tab.is_visible("Edit Q2")
+  tab.press("ctrl+z")
+  expect tab.is_visible("Edit Q2")
+}
+
+test "a field and a button keep their own keys" {
+  tab = open_scene(drill())
+  tab.press("right")
+  tab.press_in("Edit Sam", "space")
+  for key in ["delete", "left", "0"] { tab.press_in("Name", key) }
+  expect tab.is_visible("Edit Sam") and tab.is_visible("Play")
+  expect tab.texts(css(".clock")) == ["0:01.0"]
+  tab.press_in("Time", "space")
+  expect tab.is_visible("Pause")
+}
+
+test "Escape puts back what's being dragged, for good" {
+  tab = open_scene(drill())
+  plan = css(".from-stage")
+  tab.point_at(plan, 0.0, 100.0)
+  tab.pointer_down()
+  tab.point_at(plan, 0.0, -100.0)
+  expect place(tab, "Sam") == "translate(0 -100)"
+  tab.press("escape")
+  tab.point_at(plan, 0.0, -200.0)
+  tab.pointer_up()
+  expect place(tab, "Sam") == "translate(0 100)" and tab.is_disabled("Undo")
+}
+
+test "the help lists the keys" {
+  tab = open_scene(drill())
+  tab.click("Help")
+  expect tab.is_visible("Play or pause")
+  tab.click("Close")
+  expect not tab.is_visible("Play or pause")
+}

@@ -1,0 +1,32 @@
+import widgets/dialog
+import widgets/shortcuts
+import ../keys
+
+pub view Help(on.close) {
+  <dialog.Dialog class="help" aria-label="How it works" on.close={on.close()}>
+    <h2>"How it works"</h2>
+    <ol>
+      <li>
+        <strong>"Set the stage. "</strong>
+        "Add scenery and actors, and drag them about on either plan. Whatever stands on the disk or the ring goes round with it."
+      </li>
+      <li>
+        <strong>"Turn the floors. "</strong>
+        "Move the playhead, and add a turn. Drag a cue to retime it, or its right end to stretch it. It pushes back any later cue in its way."
+      </li>
+      <li>
+        <strong>"Move the actors. "</strong>
+        "A hold makes someone look still while the floor goes by. A walk goes to a ✕, in a line that's straight on the floor or straight to the audience."
+      </li>
+      <li>
+        <strong>"Clear the flags, and print. "</strong>
+        "The sheets have all that the operator and the cast need to rehearse in an ordinary room."
+      </li>
+    </ol>
+    <p class="muted">
+      "It doesn't notice people walking into things, or know what your revolve can do. Ask whoever runs it for a safe edge limit."
+    </p>
+    <shortcuts.Sheet commands={keys.commands}/>
+    <footer><button on.click={on.close()}>"Close"</button></footer>
+  </dialog.Dialog>
+}
