@@ -22,7 +22,7 @@
 
 .app {
   display: grid;
-  grid-template-columns: minmax(0, 1fr) 360px;
+  grid-template-columns: minmax(0, 1fr);
   gap: 12px;
   max-width: 1800px;
   margin-inline: auto;
@@ -33,14 +33,19 @@
   display: flex;
   flex-wrap: wrap;
   align-items: center;
-  gap: 4px 16px;
-  grid-column: 1 / -1;
+  gap: 6px 28px;
 }
 
 .tools { display: flex; flex-wrap: wrap; gap: 4px }
 .file-tools { margin-left: auto }
 
-.app > main { display: grid; grid-template-columns: minmax(0, 1fr); gap: 12px; align-content: start }
+.app > main {
+  display: grid;
+  grid-template: "previews previews" "desk inspector" "sheets sheets" / minmax(0, 1fr) 360px;
+  gap: 12px;
+}
+
+.desk { grid-area: desk }
 
 h1 { margin: 0; font: 600 1.45rem / 1.15 var(--serif) }
 
@@ -55,7 +60,7 @@ h1 { margin: 0; font: 600 1.45rem / 1.15 var(--serif) }
 
 .panel { background: var(--panel); border: 1px solid var(--line); border-radius: 10px }
 
-.previews { display: grid; grid-template-columns: 1fr 1fr 1.48fr; grid-column: 1 / -1; gap: 12px }
+.previews { display: grid; grid-template-columns: 1fr 1fr 1.48fr; grid-area: previews; gap: 12px }
 
 .preview { position: relative; display: flex; flex-direction: column; min-width: 0; margin: 0; overflow: hidden }
 .preview > svg { display: block; width: 100%; margin: auto; user-select: none }
@@ -74,17 +79,17 @@ h1 { margin: 0; font: 600 1.45rem / 1.15 var(--serif) }
 .preview figcaption strong { color: var(--foreground); font-size: 0.85rem }
 
 .corner { position: absolute; bottom: 6px; left: 6px }
+.corner.segmented { inset: 30px 6px auto auto }
 .legend { display: grid; padding: 2px 6px; color: var(--muted-foreground); font-size: 0.72rem; pointer-events: none }
 .legend i { display: inline-block; width: 18px; margin-right: 6px; vertical-align: middle }
 .legend .line { border-top: 2px solid }
 .legend .dots { border-top: 3px dotted }
 
 .inspector {
-  position: sticky;
-  top: 12px;
+  grid-area: inspector;
+  align-content: start;
   display: grid;
   grid-template-columns: repeat(2, minmax(0, 1fr));
-  align-self: start;
   gap: 10px;
   padding: 12px 14px 14px;
 }
@@ -103,8 +108,8 @@ h1 { margin: 0; font: 600 1.45rem / 1.15 var(--serif) }
 .beside { align-self: end }
 .chips { display: flex; flex-wrap: wrap; gap: 4px }
 
-.sheets { padding: 4px 14px 14px }
-.sheet > .note { margin-bottom: 10px }
+.sheets { grid-area: sheets; padding: 4px 14px 14px }
+.sheet > .note { margin-block: 12px 8px }
 .sheet td { font-variant-numeric: tabular-nums }
 
 .help { width: 38rem }
@@ -112,5 +117,27 @@ h1 { margin: 0; font: 600 1.45rem / 1.15 var(--serif) }
 
 @media screen {
   .print-only { display: none }
+  .sheets { --background: var(--panel) }
   .sheet .rows { max-height: 60vh }
+}
+
+@media (max-width: 980px) {
+  .app { padding-inline: 8px }
+  .app > main { grid-template: "previews" "desk" "inspector" "sheets" / minmax(0, 1fr) }
+  .inspector { position: static }
+}
+
+/* On a phone the previews slide sideways, so that one of them and the timeline can be seen together. */
+@media screen and (max-width: 720px) {
+  .previews { grid-template-columns: repeat(3, 88%); gap: 8px; overflow-x: auto; scroll-snap-type: x mandatory }
+  .preview { scroll-snap-align: center }
+}
+
+@media print {
+  :root { --font-size: 11px }
+  .tools, .previews, .desk, .inspector, .sheets [role="tablist"] { display: none }
+  .app, .app > main { display: block }
+  .sheets { padding: 0; border: 0; background: none }
+  .sheet h2 { margin: 20px 0 4px; break-after: avoid }
+  .sheet > .note { break-after: avoid }
 }

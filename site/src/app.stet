@@ -12,15 +12,15 @@ import ./views/transport { Transport }
 view Page() {
   <div class="app dark" on.keydown={keys.press(event)}>
     <TopBar/>
-    <Previews/>
     <main>
+      <Previews/>
       <section class="panel desk" aria-label="Timeline">
         <Transport/>
         <Timeline/>
       </section>
+      <Inspector/>
       <Sheets/>
     </main>
-    <Inspector/>
     <dialog.ConfirmDialog/>
     <toasts.ToastList/>
     <tooltips.Tooltips/>

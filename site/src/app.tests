@@ -69,3 +69,12 @@ test "from the seats, someone who holds is seen to walk on the spot" {
 
   expect tab.texts(css(".figure")) == ["Hal", "Sam", "Wyn"]
 }
+
+test "it fits a phone, and a printout has all four sheets" {
+  tab = open_scene(drill())
+  tab.resize(390, 800)
+  expect not tab.overflows_horizontally(css("html"))
+  tab.set_printing(true)
+  expect tab.texts(css("h2"))
+    == ["Operator cues", "Walking speeds", "Steps across edges", "Doorways"]
+}

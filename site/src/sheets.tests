@@ -25,9 +25,9 @@ test "the actors get a pace for each floor that they cross" {
   // √(1 + (0.314 r)²) from r = 3 to 2.
   expect rows(open_scene(drill()), "Walking speeds") == [
     "0:05.0 Hal Look still disk stage right 3.1 m in 5.0 s 0.63 m/s 0.63 m/s Stroll",
-    "0:10.0 Wyn Walk · view stage upstage 1.0 m in 1.0 s 1.00 m/s 1.00 m/s Walk",
-    "0:11.0 Wyn Walk · view ring up right 2.4 m in 2.0 s 1.18 m/s 1.27 m/s Walk",
-    "0:13.0 Wyn Walk · view disk up left 1.3 m in 1.0 s 1.27 m/s 1.37 m/s Walk",
+    "0:10.0 Wyn Walk (view) stage upstage 1.0 m in 1.0 s 1.00 m/s 1.00 m/s Walk",
+    "0:11.0 Wyn Walk (view) ring up right 2.4 m in 2.0 s 1.18 m/s 1.27 m/s Walk",
+    "0:13.0 Wyn Walk (view) disk up left 1.3 m in 1.0 s 1.27 m/s 1.37 m/s Walk",
   ]
 }
 

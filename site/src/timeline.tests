@@ -16,7 +16,7 @@ fn ring_angle_at(tab: BrowserTab, seconds: Int) -> Text {
 
 test "each lane shows its cues, and its angle or pace at the playhead" {
   tab = open_scene(drill())
-  expect tab.texts(css(".block")) == ["Q1 ↻ 450°", "Q2 ↺ 90°", "Look still", "Walk · view"]
+  expect tab.texts(css(".block")) == ["Q1 ↻ 450°", "Q2 ↺ 90°", "Look still", "Walk (view)"]
   seek(tab, 8)
   expect tab.texts(css(".reading")) == ["↻ 144°", "↺ 27°", "0.00 m/s", "0.63 m/s", "0.00 m/s"]
   expect place(tab, "Hal") == "translate(0 -200)"

@@ -48,8 +48,8 @@ pub fn move_label(move: Move) -> Text {
   match (move.mark, move.frame) {
     (none, :stage) => "Look still"
     (none, floor) => "Keep up with {floor.name}"
-    (_, :stage) => "Walk · view"
-    (_, floor) => "Walk · {floor.name}"
+    (_, :stage) => "Walk (view)"
+    (_, floor) => "Walk ({floor.name})"
   }
 }
 

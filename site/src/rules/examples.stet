@@ -27,7 +27,7 @@ pub fn night_visitor() -> Scene {
       piece("Park bench", :bench, Spot.at(4550, 300), 1400),
       piece("Street lamp", :lamp, Spot.at(4700, 330), 400),
       piece("Gate lamp", :lamp, Spot.at(4700, 240), 400),
-      piece("Birch", :tree, Spot.at(4450, 55), 1000),
+      piece("Birch", :tree, Spot.at(4450, 38), 1000),
       piece("Rowan", :tree, Spot.at(4450, 105), 1000),
     ],
     actors: [

@@ -14,12 +14,13 @@ const headings: List<Text> = [
   "down left",
 ]
 
+// The bounds fall between hundredths, so two speeds that are shown alike get the same name.
 pub table Gait | label: Str   | fastest: F64 {
   still        | "Standing"   | standstill
-  stroll       | "Stroll"     | 0.9
-  walk         | "Walk"       | 1.5
-  brisk        | "Brisk walk" | 2.1
-  run          | "Run"        | 4.0
+  stroll       | "Stroll"     | 0.895
+  walk         | "Walk"       | 1.495
+  brisk        | "Brisk walk" | 2.095
+  run          | "Run"        | 3.995
   impossible   | "Too fast"   | F64.infinity()
 }
 

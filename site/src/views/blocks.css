@@ -21,12 +21,12 @@ svg { position: absolute; inset: 0; width: 100%; height: 100%; fill: currentColo
 .words {
   position: absolute;
   inset: 50% 4px auto;
+  height: 1lh;
   overflow: hidden;
   color: #fff;
   font-size: 0.78rem;
+  line-height: 1.3;
   text-align: center;
-  text-overflow: ellipsis;
-  white-space: nowrap;
   translate: 0 -50%;
   pointer-events: none;
 }

@@ -43,7 +43,11 @@ pub view Sheets() {
 }
 
 fn unsorted(columns: [(Str, Str)]) -> List<Column> {
-  columns.map(((field, label)) => column(field, label, sortable: false))
+  columns.map(((field, label)) => if field is "turn" | "facing" {
+    column(field, label, sortable: false, width: 300, cell_class: "wrap")
+  } else {
+    column(field, label, sortable: false, cell_class: "wrap")
+  })
 }
 
 view Cues() {
@@ -55,7 +59,7 @@ view Cues() {
   live table = data_table.table(@rows, row => row.cue, @columns, is_paged: false)
 
   <p class="note">
-    "Each floor's notch starts at the front, and its bearing goes clockwise from there. Count the circles, since the notch can't show them."
+    "Directions are as seen from above. Each floor's notch starts at the front, and its bearing goes clockwise from there. Count the circles, since the notch can't show them."
   </p>
   <data_table.Table
     table={@table}
@@ -129,7 +133,7 @@ view Steps() {
 }
 
 view Doorways() {
-  live columns = [column("tick", "Best at"), column("pair", "In line")]
+  live columns = [column("tick", "Best at"), column("pair", "In line", cell_class: "wrap")]
     + unsorted([("opens", "From"), ("closes", "Until"), ("lasts", "For")])
   live rows = sheet_rows.doorway_rows(editor.line_ups, editor.scenery)
   live table = data_table.table(@rows, row => row.id, @columns, is_paged: false)

@@ -1,5 +1,5 @@
-.timeline { overflow-x: auto; padding-bottom: 6px }
-.lanes { --heading: 270px; position: relative; min-width: 720px; margin-right: 14px }
+.timeline { container-type: inline-size; padding-bottom: 6px }
+.lanes { --heading: 290px; position: relative; margin-right: 14px }
 
 .lane { display: grid; grid-template-columns: var(--heading) 1fr; min-height: 42px; border-top: 1px solid var(--line) }
 .disk, .ring { color: var(--ink) }
@@ -37,3 +37,11 @@ button.name:is(:hover, [aria-pressed="true"]) { text-decoration: underline; text
 .doorways { min-height: 34px; color: var(--lined-up) }
 .window { position: absolute; top: 5px; min-width: 5px; height: 13px; min-height: 0; padding: 0; border-radius: 4px; background: var(--lined-up) }
 .with-audience { top: 21px; height: 8px; opacity: 0.45 }
+
+/* Where there's no room beside a track, its heading goes above it. */
+@container (width < 680px) {
+  .lanes { --heading: 0px; margin-inline: 12px }
+  .lane { grid-template: auto 40px / minmax(0, 1fr) }
+  .ruler, .doorways { grid-template-rows: auto 32px }
+  .heading { padding-inline: 6px 0 }
+}

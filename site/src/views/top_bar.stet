@@ -69,6 +69,7 @@ view FileTools() {
     "Open"
   </FileButton>
   <button class="ghost" on.click={scene_files.download()}>"Save file"</button>
+  <button class="ghost" on.click={Window.print()}>"Print"</button>
   <button class="ghost" on.click={@shows_help = true}>"Help"</button>
   if @shows_help { <Help on.close={@shows_help = false}/> }
 }
