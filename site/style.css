@@ -110,6 +110,8 @@ h1 { margin: 0; font: 600 1.45rem / 1.15 var(--serif) }
 
 .sheets { grid-area: sheets; padding: 4px 14px 14px }
 .sheet > .note { margin-block: 12px 8px }
+/* Columns take the width that their words need, so that no figure is cut off. */
+.sheet table { table-layout: auto !important; min-width: 0 !important }
 .sheet td { font-variant-numeric: tabular-nums }
 
 .help { width: 38rem }
@@ -117,7 +119,7 @@ h1 { margin: 0; font: 600 1.45rem / 1.15 var(--serif) }
 
 @media screen {
   .print-only { display: none }
-  .sheets { --background: var(--panel) }
+  .sheets { background: none }
   .sheet .rows { max-height: 60vh }
 }
 

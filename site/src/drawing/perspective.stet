@@ -112,12 +112,12 @@ fn ball(ground: Vector, height: F64, radius: F64) -> Text {
 // swing.
 pub fn limbs(velocity: Vector, tick: Tick) -> Text {
   phase = F64(tick) / F64(second) * strides_a_second * 2.0 * pi
-  stride = velocity * (phase.sin() * 0.65 / (velocity.length() + 0.8))
+  stride = velocity * (phase.sin() * 0.55 / (velocity.length() + 0.8))
   swing = Vector { x: stride.x, y: stride.y * eye_height / eye_distance }
   var lines = ""
   for side in [-1.0, 1.0] {
-    foot = Vector { x: 0.1 * side, y: -0.05 } + swing * side
-    hand = Vector { x: 0.25 * side, y: -0.82 } - swing * (0.6 * side)
+    foot = Vector { x: 0.08 * side, y: -0.05 } + swing * side
+    hand = Vector { x: 0.22 * side, y: -0.85 } - swing * (1.1 * side)
     lines.add(paths.line([Vector { x: 0.08 * side, y: -0.88 }, foot]))
     lines.add(paths.line([Vector { x: 0.17 * side, y: -1.36 }, hand]))
   }

@@ -43,10 +43,9 @@ pub view Sheets() {
 }
 
 fn unsorted(columns: [(Str, Str)]) -> List<Column> {
-  columns.map(((field, label)) => if field is "turn" | "facing" {
-    column(field, label, sortable: false, width: 300, cell_class: "wrap")
-  } else {
-    column(field, label, sortable: false, cell_class: "wrap")
+  columns.map(((field, label)) => {
+    cell_class: HtmlName? = if field is "turn" | "facing" { "wrap" } else { none }
+    column(field, label, sortable: false, cell_class: cell_class)
   })
 }
 

@@ -38,7 +38,7 @@ pub view Transport() {
         </button>
       }
     </div>
-    <CueLights/>
+    <div class="lights"><CueLights/></div>
     <Flags/>
   </div>
 }

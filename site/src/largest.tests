@@ -1,0 +1,51 @@
+import test_tabs { css, open_tab, wait }
+import ./rehearsal { enter, open_scene }
+import ./rules/revolve { Floor }
+import ./rules/samples { steady, turning, walk }
+import ./rules/scene { Actor, Costume, Scene, most_pieces }
+import ./rules/scenery { Kind, Piece }
+import ./rules/schedule { Schedule }
+import ./rules/spot { Spot }
+
+with test_tabs
+
+// A full cast goes on and off a full stage for ten minutes. Each makes 20 walks, over two edges.
+fn largest() -> Scene {
+  disk = List.filled_by(20, i => steady(30 * i, 30 * i + 30, 400))
+  ring = List.filled_by(20, i => steady(30 * i, 30 * i + 30, -300))
+  scenery = List.filled_by(
+    most_pieces,
+    i => Piece("Piece {i}", Kind.all[i % 6], Spot.at(1000 + 130 * i, 47 * i)),
+  )
+  actors = Costume.all.map(costume => {
+    walks = List.filled_by(20, i => {
+      mark = if i % 2 == 0 { Spot.at(0, 0) } else { Spot.at(6000, 45 * Int(costume)) }
+      walk(30 * i, 30 * i + 10, Floor.all[i % 3], mark)
+    })
+
+    Actor {
+      name: costume.name,
+      costume,
+      opening: Spot.at(6000, 0),
+      moves: Schedule.in_order(walks),
+    }
+  })
+
+  Scene { title: "Largest", revolve: turning(disk: disk, ring: ring), scenery, actors }
+}
+
+test "the largest scene plays, and can be edited" {
+  set_time_limit(120s)
+  tab = open_scene(largest())
+  expect tab.texts(css(".flags")) == ["320 flagged steps"]
+  tab.click("Play")
+  wait(1s)
+  tab.click("Pause")
+  enter(tab, "Edge limit", "1")
+  expect tab.texts(css(".flags")) == ["160 flagged steps"]
+}
+
+test "clicking and typing at random breaks nothing" {
+  set_time_limit(120s)
+  open_tab("/").run_random_steps(80)
+}
