@@ -1,14 +1,13 @@
-// The stage from above, with the audience at the bottom.
-import ../drawing/paths { size, units }
+// The stage from above, with the audience at the bottom. All that a pointer can do here can
+// also be done by the keys, in the inspector.
+import ../drawing/paths { units }
 import ../editor
 import ../playback
-import ../rules/blocking { Blocking }
 import ../rules/changes { Selection }
-import ../rules/pace
 import ../rules/revolve { Floor }
-import ../rules/scenery { Piece }
-import ../rules/spot { Vector, to_degrees }
-import ./plan_shapes { Boards, Outline }
+import ../rules/spot { Vector }
+import ./plan_figures { Mark, OnFloor, PlacedPiece, Token }
+import ./plan_shapes { Boards }
 import ./plan_traces { Beams, Footprints, Paths }
 
 // How far the picture sees from the center, which takes in the front row.
@@ -61,7 +60,7 @@ pub view Plan(frame: Floor, label: Str) {
     // A finger can still scroll the page, unless it's holding something.
     on.touchmove={if @grip is not none { event.prevent_default() }}
   >
-    <g on.click={editor.select(:nothing)}>
+    <g role="presentation" on.click={editor.select(:nothing)}>
       for floor in Floor.all.reversed() {
         <OnFloor floor={floor} camera={@camera}>
           <Boards floor={floor} rims={editor.revolve.rims}/>
@@ -74,6 +73,7 @@ pub view Plan(frame: Floor, label: Str) {
     }
     for i, piece in editor.scenery key i {
       <PlacedPiece
+        role="presentation"
         piece={piece}
         camera={@camera}
         class.selected={editor.selection == :piece(i)}
@@ -89,6 +89,7 @@ pub view Plan(frame: Floor, label: Str) {
       // Once they've made a move, where they are is no longer something to drag.
       is_at_opening = blocking.route.legs.all(leg => playback.tick <= leg.start)
       <Token
+        role="presentation"
         blocking={blocking}
         camera={@camera}
         class.selected={editor.selection.actor_position() == actor}
@@ -103,74 +104,3 @@ pub view Plan(frame: Floor, label: Str) {
 }
 
 fn pointer_of(event: PointerEvent) -> Vector { Vector { x: event.client_x, y: event.client_y } }
-
-view PlacedPiece(piece: Piece, camera: Int, ...g) {
-  live spot = editor.revolve.carried(piece.spot, 0, playback.tick).turned(-camera)
-
-  <g
-    class="piece movable"
-    class.straddling={piece.straddles_an_edge(editor.revolve.rims)}
-    data-name={piece.name}
-    transform="rotate({to_degrees(@spot.bearing).round_to(2)}) translate(0 {size(@spot.radius)}) rotate({piece.swivel})"
-    ...
-  >
-    (width, depth) = (size(piece.width) + 44.0, size(piece.kind.depth else piece.width) + 44.0)
-    <rect
-      class="halo"
-      x={-width / 2.0}
-      y={-depth / 2.0}
-      width={width}
-      height={depth}
-      rx={if piece.kind.depth is none { width } else { 16.0 }}
-    />
-    <Outline piece={piece}/>
-    <title>{piece.name}</title>
-  </g>
-}
-
-// The place where the selected actor begins, or where the selected walk ends.
-view Mark(camera: Int, ...g) {
-  if editor.selection.actor_position() is none { return }
-  seen = editor.work.selected_spot(playback.tick) else return
-  place = seen.turned(-camera).vector()
-
-  <g class="spike movable selected" transform="translate({units(place.x)} {units(place.y)})" ...>
-    <circle class="halo" r="44"/>
-    if editor.selection is :move(_, _) {
-      <path d="M-19 -19L19 19M19 -19L-19 19"/>
-    } else {
-      <text y="82">"start"</text>
-    }
-  </g>
-}
-
-view OnFloor(floor: Floor, camera: Int, children: view()) {
-  live degrees = to_degrees(editor.revolve.angle(floor, playback.tick) - camera).round_to(2)
-
-  <g class="on-{floor.name}" transform="rotate({@degrees})">children()</g>
-}
-
-// An actor, with an arrow for the way that they're walking. It's as long as a second's walk.
-view Token(blocking: Blocking, camera: Int, ...g) {
-  live place = blocking.route.spot_at(playback.tick).turned(-camera).vector()
-  live velocity = pace.velocity_on(blocking.route, playback.tick).turned(-camera)
-
-  <g
-    class="token"
-    data-name={blocking.actor.name}
-    style.color={blocking.actor.costume.color}
-    transform="translate({units(@place.x)} {units(@place.y)})"
-    ...
-  >
-    if @velocity.length() >= pace.standstill {
-      tip = 30.0 + units(min(@velocity.length(), 3.0))
-      <path
-        class="arrow"
-        d="M0 0V{tip}m-15 -18l15 18l15 -18"
-        transform="rotate({to_degrees(@velocity.spot().bearing).round()})"
-      />
-    }
-    <circle r="27"/>
-    <text y="-42">{blocking.actor.name}</text>
-  </g>
-}

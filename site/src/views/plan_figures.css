@@ -27,8 +27,8 @@ text {
 
 .halo { fill: transparent; stroke-width: 4; stroke-dasharray: 12 8 }
 .piece:hover .halo { stroke: #fff6 }
-.plan .selected .halo { stroke: #fff }
-.plan .straddling .halo { fill: #ff6b6133; stroke: var(--flag) }
+g.movable.selected .halo { stroke: #fff }
+g.movable.straddling .halo { fill: #ff6b6133; stroke: var(--flag) }
 
 .spike { color: #fff }
 .spike path { stroke: #fff; stroke-width: 10; stroke-linecap: round }
