@@ -19,6 +19,12 @@ pub fn calls(revolve: Revolve) -> List<Call> {
     revolve.turns(call.drive).cues.get(call.position) == call.cue
   }
 
+  claim every drive: Drive {
+    every position in 0..revolve.turns(drive).cues.size {
+      any call in result { call.drive == drive and call.position == position }
+    }
+  }
+
   claim every i in 1..result.size { result[i - 1].cue.start <= result[i].cue.start }
 
   var found = List<Call>()

@@ -42,6 +42,13 @@ pub type Route {
 pub fn Route.new(revolve: Revolve, opening: Spot, moves: Schedule<Move>) -> Route {
   claim result.revolve == revolve and result.opening == opening
   claim result.legs.size == moves.cues.size
+
+  // Nobody jumps. Each move begins just where the floor has brought them.
+  claim result.spot_at(0) == opening
+  claim every leg in result.legs {
+    revolve.seen(leg.from, leg.frame, leg.start) == result.spot_at(leg.start)
+  }
+
   claim every i, leg in result.legs {
     cue = moves.cues[i]
     leg.start == cue.start

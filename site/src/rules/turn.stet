@@ -106,6 +106,12 @@ pub proof fn is_never_shortened(turns: Schedule<Turn>, position: Size, tick: Tic
   claim if tick == cue.end() { forward == cue.what.degrees * degree }
 }
 
+// A floor stays where a turn has left it, and isn't wound back to within a circle.
+pub proof fn rests_between_turns(turns: Schedule<Turn>, since: Tick, until: Tick) {
+  require since <= until, every cue in turns.cues { cue.end() <= since or until <= cue.start }
+  claim angle_after(turns, until) == angle_after(turns, since)
+}
+
 proof fn area_grows(shape: Shape, elapsed: Tick, scale: Sweep) {
   require elapsed < shape.length
   claim shape.area_until(elapsed, scale) >= 0
