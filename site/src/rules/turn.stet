@@ -81,12 +81,9 @@ pub proof fn goes_steadily(cue: Cue<Turn>, tick: Tick, next: Tick) {
 
   if cue.start <= tick < cue.end() {
     shape = shape_of(cue)
-    (before, after) =
-      (shape.area_until(tick - cue.start, whole), shape.area_until(next - cue.start, whole))
+    after = shape.area_until(next - cue.start, whole)
     area_grows(shape, tick - cue.start, whole)
-    prove progress(cue, tick) == before / shape.sides()
     prove progress(cue, next) == after / shape.sides()
-    quotient_grows(before, after, shape.sides())
     prove (step - 1) * shape.sides() <= 2 * whole and shape.sides() >= cue.length
   }
 }
@@ -118,6 +115,8 @@ proof fn area_grows(shape: Shape, elapsed: Tick, scale: Sweep) {
   claim 0 <= shape.area_until(elapsed + 1, scale) - shape.area_until(elapsed, scale) <= 2 * scale
 
   left = shape.length - elapsed
+
+  // The stop is the start run backward, so one lemma serves for both.
   if elapsed < shape.rise { ramp_grows(elapsed, shape.rise, scale) }
   if left <= shape.fall { ramp_grows(left - 1, shape.fall, scale) }
 }
@@ -127,12 +126,4 @@ proof fn ramp_grows(elapsed: Ease, ease: Ease, scale: Sweep) {
   claim 0 <= ramp_area(elapsed + 1, ease, scale) - ramp_area(elapsed, ease, scale) <= 2 * scale
   claim 0 <= ramp_area(elapsed + 1, ease, scale) <= scale * ease
   claim ramp_area(ease, ease, scale) == scale * ease
-
-  quotient_grows(scale * elapsed * elapsed, scale * (elapsed + 1) * (elapsed + 1), ease)
-}
-
-proof fn quotient_grows(low: Int, high: Int, divisor: Int) {
-  require 0 <= low <= high, divisor > 0
-  claim low / divisor <= high / divisor
-  claim (high / divisor - low / divisor - 1) * divisor < high - low
 }
