@@ -1,5 +1,5 @@
 import test_tabs { BrowserTab, css, wait }
-import ./rehearsal { drill, open_scene, place }
+import ./rehearsal { drill, open_scene, place, seek }
 
 with test_tabs
 
@@ -77,4 +77,25 @@ test "it fits a phone, and a printout has all four sheets" {
   tab.set_printing(true)
   expect tab.texts(css("h2"))
     == ["Operator cues", "Walking speeds", "Steps across edges", "Doorways"]
+}
+
+test "the plan that rides the disk turns the other floors, and the arrows, back by the disk's angle" {
+  tab = open_scene(drill())
+  seek(tab, 8)
+  for (floor, degrees) in [("disk", 0), ("ring", -171), ("stage", -144)] {
+    // One layer has the boards, and the other has the footprints.
+    expect tab.count(css(".from-disk .on-{floor}[transform='rotate({degrees})']")) == 2
+  }
+
+  expect tab.attribute(css(".from-disk .arrow"), "transform") == "rotate(306)"
+}
+
+test "from the seats, the door comes round to face the audience" {
+  tab = open_scene(drill())
+
+  // It's 1 m by 2.3 m, and at 15 m from the eye it's drawn at 17/15 of that.
+  head_on = css(".paint-trim[d='M-56.7 73.3L-56.7 -187.3L56.7 -187.3L56.7 73.3']")
+  expect tab.count(head_on) == 0
+  seek(tab, 5)
+  expect tab.count(head_on) == 1
 }

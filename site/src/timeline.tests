@@ -71,3 +71,27 @@ test "a drag that the browser interrupts changes nothing" {
   tab.cancel_touch()
   expect tab.texts(css(".lane.ring .reading")) == ["↺ 90°"] and tab.is_disabled("Undo")
 }
+
+// Where something is along the timeline, in seconds.
+fn span_of(tab: BrowserTab, target: Str) -> (F64, F64) {
+  (track, box) = (tab.bounding_box(css(".ruler .track")), tab.bounding_box(target))
+  ((box.x - track.x) * 30.0 / track.width, (box.x + box.width - track.x) * 30.0 / track.width)
+}
+
+test "moves, flags, doorways and the playhead are drawn at their times" {
+  tab = open_scene(drill())
+  seek(tab, 21)
+  for (target, middle) in [
+    (css(".lane[data-name=Hal] .block"), 7.5),
+    (css(".step.flagged"), 13.0),
+    (css(".window:first-child"), 5.0),
+    (css(".playhead"), 21.0),
+  ] {
+    (from, until) = span_of(tab, target)
+    expect ((from + until) / 2.0).is_near(middle, 0.05)
+  }
+
+  // Hal's 0.63 m/s is three tenths of the way to a run.
+  graph = tab.attribute(css(".lane[data-name=Hal] .block path"), "d") else ""
+  expect graph.starts_with("M0 0L0 -30L") and graph.ends_with("L99.8 -30L100 0")
+}
