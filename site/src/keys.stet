@@ -22,6 +22,7 @@ pub const commands: List<Command<Action>> = [
   Command { id: :nudge(-tenth), label: "Make the cue earlier", keys: "[" },
   Command { id: :nudge(tenth), label: "Make the cue later", keys: "]" },
   Command { id: :remove, label: "Delete the selection", keys: "delete" },
+  Command { id: :remove, label: "The same, on a Mac", keys: "backspace" },
   Command { id: :let_go, label: "Let go, or cancel a drag", keys: "escape" },
   Command { id: :undo, label: "Undo", keys: "mod+z" },
   Command { id: :redo, label: "Redo", keys: "mod+shift+z" },

@@ -8,7 +8,7 @@ test "a cue is nudged, deleted and brought back by the keys" {
   tab.press_in("Edit Q2", "enter")
   for key in ["]", "]", "]", "["] { tab.press(key) }
   expect tab.value("Starts at") == "5.2"
-  tab.press("delete")
+  tab.press(each("delete", "backspace"))
   expect not tab.is_visible("Edit Q2")
   tab.press("ctrl+z")
   expect tab.is_visible("Edit Q2")
