@@ -20,7 +20,7 @@ svg { position: absolute; inset: 0; width: 100%; height: 100%; fill: currentColo
 
 .words {
   position: absolute;
-  inset: 50% 4px auto;
+  inset: 50% 1px auto;
   height: 1lh;
   overflow: hidden;
   color: #fff;

@@ -6,5 +6,5 @@
 button.flags { background: #ff6b6122; color: #ff9d96 }
 
 /* The lights have a fixed place, so the timeline doesn't jump as they come and go. */
-.lights { display: flex; flex: 1 1 200px; align-items: center; gap: 4px; min-width: 0; height: 28px; overflow-x: auto; scrollbar-width: none }
+.lights { display: flex; flex: 1 1 280px; align-items: center; gap: 4px; min-width: 0; height: 28px; overflow-x: auto; scrollbar-width: none }
 .lights > * { flex: none }

@@ -26,7 +26,6 @@ pub view Transport() {
       <Icon name={icons.skip_back}/>
     </button>
     <span class="clock">{words.clock(playback.tick)}</span>
-    <span class="muted wide-only">"of {words.clock(editor.length)}"</span>
     <div class="segmented" role="group" aria-label="Playing speed">
       for tempo in Tempo.all {
         <button
