@@ -1,12 +1,13 @@
 // Finds the moments when doorways line up. Two do while a path of shoulder width, running straight
 // out from the center, fits through both. One lines up with the audience while the path that points
-// at them fits through it.
+// at them fits through it, or if it's too narrow for that, as it faces them squarely.
 import ./revolve { Floor, Revolve, Rims }
 import ./scenery { Piece }
 import ./schedule { Tick }
 import ./spot { Spot, degree, full_circle, stage_radius, to_meters }
 
-const shoulder_meters = 0.5
+// In millimeters.
+const path_width = 500
 
 // `other` is none for the audience. `closes` is the last tick that they're in line, or none if they
 // stay so. `best` is the first tick at which they're as well aligned as they get.
@@ -54,7 +55,7 @@ fn pairs(scenery: [Piece]) -> List<(Size, Size?)> {
   for first, piece in scenery {
     if piece.kind != :doorway { continue }
     for later in first + 1..scenery.size {
-      if scenery[later].kind == :doorway { found.push((first, later)) }
+      if lets_the_path_through(piece) and lets_the_path_through(scenery[later]) { found.push((first, later)) }
     }
 
     found.push((first, none))
@@ -63,14 +64,16 @@ fn pairs(scenery: [Piece]) -> List<(Size, Size?)> {
   found
 }
 
+fn lets_the_path_through(piece: Piece) -> Bool { piece.kind == :doorway and piece.width >= path_width }
+
 fn opening_of(piece: Piece, rims: Rims) -> Opening {
   (radius, half_width) = (to_meters(piece.spot.radius), to_meters(piece.width) / 2.0)
   to_post = half_width.atan2(radius)
-  clearance = min(shoulder_meters / 2.0 / radius.hypot(half_width), 1.0).asin()
+  clearance = min(to_meters(path_width) / 2.0 / radius.hypot(half_width), 1.0).asin()
   Opening {
     floor: rims.floor_at(piece.spot.radius),
     bearing: piece.spot.bearing,
-    play: ((to_post - clearance).to_degrees() * F64(degree)).to_int_clamped(0, full_circle),
+    play: ((to_post - clearance).to_degrees() * F64(degree)).round().to_int_clamped(0, full_circle),
     is_central: piece.spot.radius == 0,
   }
 }
@@ -79,7 +82,7 @@ fn opening_of(piece: Piece, rims: Rims) -> Opening {
 fn windows(near: Opening, far: Opening, angles: [List<Int>]) -> List<Window> {
   // A doorway at the very center faces both ways.
   lap = if near.is_central or far.is_central { full_circle / 2 } else { full_circle }
-  play = min(near.play + far.play, lap / 2 - 1)
+  play = near.play + far.play
   (near_angles, far_angles) = (angles[Int(near.floor)][..], angles[Int(far.floor)][..])
 
   var found = List<Window>()
@@ -93,8 +96,9 @@ fn windows(near: Opening, far: Opening, angles: [List<Int>]) -> List<Window> {
       (last_zone, least_miss) = (this_zone, lap)
     }
 
-    miss = (gap - this_zone / 2 * lap).abs()
-    if is_in_line(this_zone) and miss < least_miss {
+    if not is_in_line(this_zone) { continue }
+    miss = ((gap + lap / 2).floor_mod(lap) - lap / 2).abs()
+    if miss < least_miss {
       least_miss = miss
       found[found.size - 1].best = tick
     }
@@ -106,6 +110,8 @@ fn windows(near: Opening, far: Opening, angles: [List<Int>]) -> List<Window> {
 // Numbers the ranges that the gap between two openings can be in, which are in line and out of line
 // by turns. The numbers carry on from lap to lap, so a jump in them shows what was passed.
 fn zone(gap: Int, play: Int, lap: Int) -> Int {
+  // A wide doorway at the center can be in line with another however they stand.
+  if 2 * play >= lap { return 0 }
   2 * (gap + play).floor_div(lap) + (if (gap + play).floor_mod(lap) <= 2 * play { 0 } else { 1 })
 }
 

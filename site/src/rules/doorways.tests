@@ -39,3 +39,22 @@ test "doorways on one floor aren't listed, and nor are walls" {
   scenery = [doorway(1000, 0), doorway(2000, 0), Piece("Wall", :wall, Spot.at(4000, 0))]
   expect between_doorways(turning(disk: [steady(0, 10, 720)]), scenery).is_empty()
 }
+
+test "a doorway that's narrower than the path lines up with no other, but still faces the audience" {
+  revolve = turning(disk: [steady(0, 36, 360)])
+  (width, pairs_found) = each((300, 0), (499, 0), (500, 1))
+  narrow = Piece { ..doorway(2000, 270), width }
+  for scenery in [[narrow, doorway(4000, 90)], [doorway(4000, 90), narrow]] {
+    expect between_doorways(revolve, scenery).size == pairs_found
+  }
+
+  expect find(revolve, [narrow])
+    == [LineUp { doorway: 0, other: none, opens: 900, best: 900, closes: 900 }]
+}
+
+test "wide doorways that a path always fits through never go out of line" {
+  // The path can swing 85° in the one at the center, and 7° in the other.
+  scenery = [Piece { ..doorway(0, 270), width: 6000 }, Piece { ..doorway(4000, 0), width: 1500 }]
+  expect between_doorways(turning(), scenery) == [(0, 0, none)]
+  expect between_doorways(turning(disk: [steady(0, 72, 720)]), scenery) == [(0, 900, none)]
+}

@@ -1,7 +1,7 @@
 // Short ways for the tests of the rules to write a revolve and a route.
-import ./revolve { Floor, Revolve }
+import ./revolve { Floor, Revolve, Rims }
 import ./route { Move, Route }
-import ./schedule { Cue, Schedule, second }
+import ./schedule { Cue, Schedule, second, shortest_cue }
 import ./spot { Spot }
 import ./turn { Direction, Turn }
 
@@ -26,4 +26,32 @@ pub fn turning(disk: [Cue<Turn>] = [], ring: [Cue<Turn>] = []) -> Revolve {
 
 pub fn route_of(revolve: Revolve, opening: Spot, moves: [Cue<Move>]) -> Route {
   Route(revolve, opening, Schedule.in_order(moves))
+}
+
+// Drawn cues are brief, so that they overlap those of other floors, and so that a plain model can
+// afford to look at every tick. A file can put them on any tick, and not only on tenths.
+type Wait = Int where 0 <= it <= 2 * second
+type Brief = Int where shortest_cue <= it <= 4 * second
+
+pub data DrawnCue<T> { wait: Wait, length: Brief, what: T }
+pub data DrawnCues<T> { first: DrawnCue<T>, more: List<DrawnCue<T>> } where more.size <= 2
+
+pub fn DrawnCues.schedule<T: Copy + Owned>(self) -> Schedule<T> {
+  var cues = Schedule<T>.new()
+  for drawn in [@first] + @more {
+    _ = cues.add(Cue { start: cues.end() + drawn.wait, length: drawn.length, what: drawn.what })
+  }
+
+  cues
+}
+
+pub data DrawnRevolve { rims: Rims, disk: DrawnCues<Turn>, ring: DrawnCues<Turn> }
+
+pub fn DrawnRevolve.revolve(self) -> Revolve {
+  Revolve { rims: @rims, disk_turns: @disk.schedule(), ring_turns: @ring.schedule() }
+}
+
+// The plain models use this in place of the rules' own `floor_at`.
+pub fn floor_under(spot: Spot, rims: Rims) -> Floor {
+  if spot.radius > rims.ring { :stage } else if spot.radius > rims.disk { :ring } else { :disk }
 }
