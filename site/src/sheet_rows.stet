@@ -82,10 +82,10 @@ fn walk_row(id: Str, blocking: Blocking, move: Size, stretch: Stretch) -> WalkRo
     move: words.move_label(blocking.actor.moves.cues[move].what),
     floor: stretch.floor.name,
     facing: facing(stretch.headings()),
-    distance: "{stretch.distance().to_fixed(1)} m in {words.seconds(stretch.end - stretch.start)}",
+    distance: "{stretch.distance.to_fixed(1)} m in {words.seconds(stretch.end - stretch.start)}",
     average: words.speed(stretch.average_speed()),
-    top: words.speed(stretch.top_speed()),
-    gait: Gait.at(stretch.top_speed()),
+    top: words.speed(stretch.top_speed),
+    gait: Gait.at(stretch.top_speed),
   }
 }
 

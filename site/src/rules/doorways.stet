@@ -55,7 +55,9 @@ fn pairs(scenery: [Piece]) -> List<(Size, Size?)> {
   for first, piece in scenery {
     if piece.kind != :doorway { continue }
     for later in first + 1..scenery.size {
-      if lets_the_path_through(piece) and lets_the_path_through(scenery[later]) { found.push((first, later)) }
+      if lets_the_path_through(piece) and lets_the_path_through(scenery[later]) {
+        found.push((first, later))
+      }
     }
 
     found.push((first, none))
@@ -64,7 +66,9 @@ fn pairs(scenery: [Piece]) -> List<(Size, Size?)> {
   found
 }
 
-fn lets_the_path_through(piece: Piece) -> Bool { piece.kind == :doorway and piece.width >= path_width }
+fn lets_the_path_through(piece: Piece) -> Bool {
+  piece.kind == :doorway and piece.width >= path_width
+}
 
 fn opening_of(piece: Piece, rims: Rims) -> Opening {
   (radius, half_width) = (to_meters(piece.spot.radius), to_meters(piece.width) / 2.0)

@@ -35,16 +35,16 @@ pub fn heading(velocity: Vector) -> Text {
 
 // The actor's velocity over the floor beneath them, in meters a second. Its direction is as the
 // audience sees it.
-pub fn velocity(revolve: Revolve, leg: Leg, tick: Tick) -> Vector {
-  mark = leg.mark_at(tick)
-  underfoot = revolve.rims.floor_at(mark.radius)
-  spin = to_radians(revolve.rate(leg.frame, tick) - revolve.rate(underfoot, tick))
-  sweep = mark.turned(90 * degree).vector() * spin
-  (leg.stride() + sweep).turned(revolve.angle(leg.frame, tick)) * F64(second)
+pub fn velocity_on(route: Route, tick: Tick) -> Vector {
+  leg = route.leg_at(tick) else return Vector {}
+  slip = route.revolve.rate(leg.frame, tick) - route.revolve.rate(route.floor_at(tick), tick)
+  velocity(route.revolve, leg, tick, to_radians(slip))
 }
 
-pub fn velocity_on(route: Route, tick: Tick) -> Vector {
-  velocity(route.revolve, route.leg_at(tick) else return Vector {}, tick)
+// `spin` is how many radians the leg's frame gains on the floor underfoot, in this tick.
+fn velocity(revolve: Revolve, leg: Leg, tick: Tick, spin: F64) -> Vector {
+  sweep = leg.mark_at(tick).turned(90 * degree).vector() * spin
+  (leg.stride() + sweep).turned(revolve.angle(leg.frame, tick)) * F64(second)
 }
 
 pub data Sample { tick: Tick, velocity: Vector }
@@ -52,8 +52,15 @@ pub data Sample { tick: Tick, velocity: Vector }
 pub fn Sample.speed(self) -> F64 { @velocity.length() }
 
 // A part of a leg that's all on one floor. The walk has to change at each edge, so each has its own
-// figures.
-pub data Stretch { start: Tick, end: Tick, floor: Floor, samples: List<Sample> } where start < end
+// figures. `distance` is how many meters the actor's feet cover.
+pub data Stretch {
+  start: Tick,
+  end: Tick,
+  floor: Floor,
+  top_speed: F64,
+  distance: F64,
+  samples: List<Sample>,
+} where start < end
 
 // `crossings` may include those of the actor's other legs.
 pub fn stretches(revolve: Revolve, leg: Leg, crossings: [Crossing]) -> List<Stretch> {
@@ -61,18 +68,37 @@ pub fn stretches(revolve: Revolve, leg: Leg, crossings: [Crossing]) -> List<Stre
   var found = List<Stretch>()
   var start = leg.start
   for end in landings + [leg.end] {
-    floor = revolve.rims.floor_at(leg.mark_at(start).radius)
-    samples =
-      sample_ticks(start, end).map(tick => Sample { tick, velocity: velocity(revolve, leg, tick) })
-    found.push(Stretch { start, end, floor, samples })
+    found.push(measure(revolve, leg, start, end))
     start = end
   }
 
   found
 }
 
-// Turns begin and end on tenths of a second, so taking the first and the last tick of each tenth
-// catches the speed on both sides of a sudden start or stop.
+// A speed can peak at any tick, so this looks at them all. It works in the leg's own frame, which
+// saves the sines and cosines that `velocity` needs.
+fn measure(revolve: Revolve, leg: Leg, start: Tick, end: Tick) -> Stretch {
+  floor = revolve.rims.floor_at(leg.mark_at(start).radius)
+  frame_rates = revolve.rates(leg.frame, start, end)
+  floor_rates = revolve.rates(floor, start, end)
+  spins = List.filled_by(end - start, i => to_radians(frame_rates[i] - floor_rates[i]))
+  (from, stride) = (leg.from.vector(), leg.stride())
+  var longest = 0.0, distance = 0.0
+  for i, spin in spins {
+    walked = F64(start + i - leg.start)
+    (x, y) = (from.x + stride.x * walked, from.y + stride.y * walked)
+    step = Vector { x: stride.x - y * spin, y: stride.y + x * spin }.length()
+    longest = max(longest, step)
+    distance += step
+  }
+
+  samples = sample_ticks(start, end)
+    .map(tick => Sample { tick, velocity: velocity(revolve, leg, tick, spins[tick - start]) })
+  Stretch { start, end, floor, top_speed: longest * F64(second), distance, samples }
+}
+
+// The samples give the headings and the drawings. Turns usually begin and end on tenths of a
+// second, so the first and the last tick of each tenth show both sides of a sudden start or stop.
 fn sample_ticks(start: Tick, end: Tick) -> List<Tick> {
   var ticks = List<Tick>()
   for tick in start..end {
@@ -83,20 +109,7 @@ fn sample_ticks(start: Tick, end: Tick) -> List<Tick> {
   ticks
 }
 
-pub fn Stretch.top_speed(self) -> F64 { @samples.map(it => it.speed()).max() else 0.0 }
-
-// How many meters the actor's feet cover.
-pub fn Stretch.distance(self) -> F64 {
-  var total = 0.0
-  for i, sample in @samples {
-    next = @samples.get(i + 1) else Sample { ..sample, tick: @end }
-    total += (sample.speed() + next.speed()) / 2.0 * F64(next.tick - sample.tick)
-  }
-
-  total / F64(second)
-}
-
-pub fn Stretch.average_speed(self) -> F64 { @distance() * F64(second) / F64(@end - @start) }
+pub fn Stretch.average_speed(self) -> F64 { @distance * F64(second) / F64(@end - @start) }
 
 // The ways that the actor faces, in order.
 pub fn Stretch.headings(self) -> List<Text> {

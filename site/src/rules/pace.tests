@@ -14,7 +14,7 @@ test "to look still, an actor walks against the floor at its own speed" {
   // A circle of radius 2 m is 12.566 m round.
   [only] = stretches_of(turning(disk: [steady(0, 10, 360)]), Spot.at(2000, 0), hold(0, 10, :stage))
     else panic("one stretch")
-  expect only.top_speed().is_near(1.2566, 0.001) and only.distance().is_near(12.566, 0.001)
+  expect only.top_speed.is_near(1.2566, 0.001) and only.distance.is_near(12.566, 0.001)
   expect only.headings() == ["stage left"]
 }
 
@@ -24,7 +24,7 @@ test "a walk that's fixed to the floor beneath it is no harder for the turn" {
     Spot.at(2000, 0),
     walk(1, 6, :disk, Spot.at(2000, 180)),
   ) else panic("one stretch")
-  expect only.top_speed().is_near(0.8, 1e-6) and only.average_speed().is_near(0.8, 1e-6)
+  expect only.top_speed.is_near(0.8, 1e-6) and only.average_speed().is_near(0.8, 1e-6)
 }
 
 test "a walk that looks even needs a different pace on each floor" {
@@ -34,14 +34,22 @@ test "a walk that looks even needs a different pace on each floor" {
     == [(:stage, 0, 100), (:ring, 100, 300), (:disk, 300, 400)]
 
   // The walk is 1 m/s inward. The ring's edge adds 0.785 m/s across that, and the disk's 0.942.
-  expect found.map(it => it.top_speed().to_fixed(2)) == ["1.00", "1.27", "1.37"]
+  expect found.map(it => it.top_speed.to_fixed(2)) == ["1.00", "1.27", "1.37"]
   expect found.flat_map(it => it.headings()) == ["upstage", "up right", "up left"]
 }
 
 test "the top speed is caught just before a sudden stop" {
   turn = Cue.between(0, 2, Turn { direction: :clockwise, degrees: 90, ease_in: 200 })
   found = stretches_of(turning(disk: [turn]), Spot.at(1000, 0), hold(0, 5, :stage))
-  expect found[0].top_speed().is_near(1.571, 0.005) and found[0].distance().is_near(1.571, 0.001)
+  expect found[0].top_speed.is_near(1.571, 0.005) and found[0].distance.is_near(1.571, 0.001)
+}
+
+test "the top speed is caught when a gentle start runs straight into a gentle stop" {
+  // They meet after 0.25 s, at 120° a second. The ticks on either side average 98% of that.
+  turn = Turn { direction: :clockwise, degrees: 30, ease_in: 200, ease_out: 200 }
+  revolve = turning(disk: [Cue { start: 0, length: 50, what: turn }])
+  found = stretches_of(revolve, Spot.at(2000, 0), hold(0, 5, :stage))
+  expect found[0].top_speed.is_near(4.105, 0.001) and Gait.at(found[0].top_speed) == :impossible
 }
 
 type Sweep = Int where 1 <= it <= 500

@@ -2,7 +2,7 @@
 import json { Json }
 import ./schedule { Schedule, Tick, last_tick }
 import ./spot { Radius, Spot }
-import ./turn { Turn, angle_after }
+import ./turn { Turn, angle_after, rates_between }
 
 pub type Floor = disk | ring | stage
 
@@ -55,6 +55,15 @@ pub fn Revolve.angle(self, floor: Floor, tick: Tick) -> Int {
 // How far clockwise a floor goes between this tick and the next.
 pub fn Revolve.rate(self, floor: Floor, tick: Tick) -> Int {
   @angle(floor, min(tick + 1, last_tick)) - @angle(floor, tick)
+}
+
+// The rate at each tick from `start` until `end`.
+pub fn Revolve.rates(self, floor: Floor, start: Tick, end: Tick) -> List<Int> {
+  match floor {
+    :disk => rates_between(@disk_turns, start, end)
+    :ring => rates_between(@ring_turns, start, end)
+    :stage => List.filled(end - start, 0)
+  }
 }
 
 // Where the audience sees a mark that's painted on a floor.

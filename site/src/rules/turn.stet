@@ -71,6 +71,20 @@ pub fn angle_after(turns: Schedule<Turn>, tick: Tick) -> Int {
   turns.cues.sum(cue => cue.what.direction.sign * progress(cue, tick))
 }
 
+// How far clockwise a floor goes in each tick from `start` until `end`. It's quicker than asking
+// for each angle, since it only looks at the turn that's under way.
+pub fn rates_between(turns: Schedule<Turn>, start: Tick, end: Tick) -> List<Int> {
+  var rates = List.filled(end - start, 0)
+  for cue in turns.cues {
+    for tick in max(start, cue.start)..min(end, cue.end()) {
+      rates[tick - start] =
+        cue.what.direction.sign * (progress(cue, tick + 1) - progress(cue, tick))
+    }
+  }
+
+  rates
+}
+
 // A turn never goes backward, and never jumps. No tick covers more than twice the average.
 pub proof fn goes_steadily(cue: Cue<Turn>, tick: Tick, next: Tick) {
   require next == tick + 1

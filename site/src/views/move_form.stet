@@ -49,14 +49,14 @@ fn retime(blocking: Blocking, move: Size) {
 }
 
 view Demand(stretches: [Stretch]) {
-  hardest = stretches.max_by(it => it.top_speed().sort_key()) else return
-  gait = Gait.at(hardest.top_speed())
+  hardest = stretches.max_by(it => it.top_speed.sort_key()) else return
+  gait = Gait.at(hardest.top_speed)
 
   <p class="note result" class.warning={gait is :run | :impossible}>
     if gait == :still {
       "No walking is needed."
     } else {
-      "{gait.label}: up to {words.speed(hardest.top_speed())}, on the {hardest.floor.name}."
+      "{gait.label}: up to {words.speed(hardest.top_speed)}, on the {hardest.floor.name}."
     }
   </p>
 }
