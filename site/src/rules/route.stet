@@ -1,6 +1,6 @@
 // Follows an actor through a scene. Between moves they stand still, and the floor carries them.
 import json { Json }
-import ./revolve { Floor, Revolve }
+import ./revolve { Floor, Revolve, turned_under }
 import ./schedule { Schedule, Tick }
 import ./spot { Spot, Vector, full_circle }
 
@@ -100,6 +100,7 @@ pub proof fn standing_rides_the_floor(route: Route, since: Tick, until: Tick) {
   spec after = route.spot_at(until)
   claim after.radius == before.radius
   claim after.bearing == (before.bearing + floor_turned).floor_mod(full_circle)
+  claim floor_turned == turned_under(route.revolve, before, since, until)
 }
 
 // To the audience, someone who holds their place against the stage doesn't move at all.

@@ -1,6 +1,6 @@
 // A turn gathers speed evenly, runs at a steady speed, and then slows evenly to a stop.
 import json { Json }
-import ./schedule { Cue, Length, Schedule, Tick, second }
+import ./schedule { Cue, Length, Schedule, Tick, last_tick, second }
 import ./spot { degree }
 
 pub table Direction | label: Str         | sign: Int {
@@ -74,15 +74,47 @@ pub fn angle_after(turns: Schedule<Turn>, tick: Tick) -> Int {
 // How far clockwise a floor goes in each tick from `start` until `end`. It's quicker than asking
 // for each angle, since it only looks at the turn that's under way.
 pub fn rates_between(turns: Schedule<Turn>, start: Tick, end: Tick) -> List<Int> {
+  require start <= end
+  claim result.size == end - start
+  claim every tick in start..end {
+    result[tick - start] == angle_after(turns, tick + 1) - angle_after(turns, tick)
+  }
+
   var rates = List.filled(end - start, 0)
-  for cue in turns.cues {
+  for done, cue in turns.cues {
+    invariant rates.size == end - start
+    invariant every i, rate in rates { rate == turns.cues[..done].sum(it => gain(it, start + i)) }
+
+    spec before = rates
     for tick in max(start, cue.start)..min(end, cue.end()) {
-      rates[tick - start] =
-        cue.what.direction.sign * (progress(cue, tick + 1) - progress(cue, tick))
+      invariant rates.size == end - start
+      invariant every i, rate in rates {
+        rate == before[i] + if start + i < tick { gain(cue, start + i) } else { 0 }
+      }
+
+      rates[tick - start] += cue.what.direction.sign
+        * (progress(cue, tick + 1) - progress(cue, tick))
     }
   }
 
+  prove every tick in start..end {
+    rates[tick - start] == angle_after(turns, tick + 1) - angle_after(turns, tick)
+  } by {
+    gains_add_up(turns, tick)
+  }
+
   rates
+}
+
+spec fn gain(cue: Cue<Turn>, tick: Tick) -> Int {
+  if tick == last_tick { return 0 }
+  cue.what.direction.sign * (progress(cue, tick + 1) - progress(cue, tick))
+}
+
+proof fn gains_add_up(turns: Schedule<Turn>, tick: Tick) {
+  require tick < last_tick
+  claim turns.cues.sum(it => gain(it, tick))
+    == angle_after(turns, tick + 1) - angle_after(turns, tick)
 }
 
 // A turn never goes backward, and never jumps. No tick covers more than twice the average.
