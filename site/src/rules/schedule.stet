@@ -56,15 +56,33 @@ pub fn Schedule.add<T: Copy + Owned>(edit self, cue: Cue<T>) -> Size {
     }
   }
 
+  // A cue is delayed no more than it has to be, and those that start no later don't move.
+  claim if succeeds {
+    is_placed(cue, @cues, result)
+      and every i, other in old @cues { makes_way(other, i, cue, @cues, result) }
+  }
+
+  claim if is_free(old @cues, cue) {
+    succeeds and identical(@cues, (old @cues)[..result] + [cue] + (old @cues)[result..])
+  }
+
   position = @cues.count(other => other.start <= cue.start)
+  proof earlier_cues_come_first(@cues, cue.start)
+  prove every i, other in @cues { (i < position) == (other.start <= cue.start) }
   var wanted = copy @cues
   wanted.insert(position, cue)
+  prove if is_free(@cues, cue) {
+    every i, it in wanted { it.end() <= (wanted.get(i + 1)?.start else last_tick) }
+  }
+
   self = Schedule.in_order(wanted)
+  prove every i in 0..position { identical(@cues[i], wanted[i]) }
   position
 }
 
 pub fn Schedule.remove(edit self, position: Size) {
   require position < @cues.size
+  claim identical(@cues, (old @cues)[..position] + (old @cues)[position + 1..])
 
   _ = @cues.remove(position)
 }
@@ -73,12 +91,63 @@ pub fn Schedule.remove(edit self, position: Size) {
 pub fn Schedule.replace<T: Copy + Owned>(edit self, position: Size, cue: Cue<T>) -> Size {
   require position < @cues.size
   claim if fails { identical(self, old self) } else { @cues.size == old @cues.size }
+  claim if succeeds { is_replaced(old self, position, cue, self, result) }
+
+  // One that still fits between its neighbors is never refused, and disturbs nothing.
+  claim if (old self).has_room(position, cue.start, cue.length) {
+    succeeds and result == position and identical(@cues, (old @cues).with_item_at(position, cue))
+  }
 
   var changed = copy self
   changed.remove(position)
   new_position = changed.add(cue)
   self = changed
   new_position
+}
+
+// `cue` has taken the place of the one at `position`, and is now at `landed`. The others are all
+// still there, in the order that they had.
+pub spec fn is_replaced<T>(
+  before: Schedule<T>,
+  position: Int,
+  cue: Cue<T>,
+  after: Schedule<T>,
+  landed: Int,
+) -> Bool {
+  after.cues.size == before.cues.size
+    and is_placed(cue, after.cues, landed)
+    and every i, other in before.cues {
+      i == position
+        or makes_way(other, if i < position { i } else { i - 1 }, cue, after.cues, landed)
+    }
+}
+
+// Whether the cue at this position could be timed so, and still be between its neighbors.
+pub spec fn Schedule.has_room(self, position: Int, start: Int, length: Int) -> Bool {
+  start + length <= last_tick and every i, other in @cues {
+    (i >= position or other.end() <= start) and (i <= position or start + length <= other.start)
+  }
+}
+
+spec fn is_free<T>(cues: [Cue<T>], cue: Cue<T>) -> Bool {
+  cue.end() <= last_tick
+    and every other in cues { other.end() <= cue.start or cue.end() <= other.start }
+}
+
+// `rank` is the place that `other` has among the cues that make way.
+spec fn makes_way<T>(other: Cue<T>, rank: Int, cue: Cue<T>, after: [Cue<T>], landed: Int) -> Bool {
+  if other.start <= cue.start {
+    0 <= rank < landed < after.size and identical(after[rank], other)
+  } else {
+    rank >= landed and is_placed(other, after, rank + 1)
+  }
+}
+
+// It's at this position, and starts when it asked to, or else as soon as the one before has ended.
+spec fn is_placed<T>(cue: Cue<T>, cues: [Cue<T>], at: Int) -> Bool {
+  0 <= at < cues.size
+    and is_delayed(cue, cues[at])
+    and cues[at].start == max(cue.start, if at == 0 { 0 } else { cues[at - 1].end() })
 }
 
 spec fn is_delayed<T>(before: Cue<T>, after: Cue<T>) -> Bool {
@@ -93,6 +162,14 @@ pub fn Schedule.in_order<T: Copy + Owned>(wanted: [Cue<T>]) -> Schedule<T> {
     result.cues.size == wanted.size and every i, cue in wanted { is_delayed(cue, result.cues[i]) }
   }
 
+  claim if succeeds {
+    every i, cue in wanted { is_placed(cue, result.cues, i) }
+  }
+
+  claim if every i, cue in wanted { cue.end() <= (wanted.get(i + 1)?.start else last_tick) } {
+    succeeds and identical(result.cues, wanted)
+  }
+
   var cues = List<Cue<T>>()
   var free_from: Tick = 0
   for cue in wanted {
@@ -102,4 +179,16 @@ pub fn Schedule.in_order<T: Copy + Owned>(wanted: [Cue<T>]) -> Schedule<T> {
   }
 
   Schedule { cues }
+}
+
+proof fn earlier_cues_come_first<T>(cues: [Cue<T>], start: Tick) {
+  require every later in 0..cues.size {
+    every earlier in 0..later { cues[earlier].start <= cues[later].start }
+  }
+
+  claim every i, cue in cues {
+    (i < cues.count(other => other.start <= start)) == (cue.start <= start)
+  }
+
+  if cues.size > 0 { earlier_cues_come_first(cues[..cues.size - 1], start) }
 }
