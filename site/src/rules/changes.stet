@@ -5,7 +5,7 @@ import ./revolve { Drive, Floor, Rims }
 import ./route { Move }
 import ./scene { Scene }
 import ./scenery { Kind, Name, Swivel, Width }
-import ./schedule { Cue, Length, Tick }
+import ./schedule { Cue, Length, Schedule, Tick, is_added, is_removed, is_replaced }
 import ./spot { Spot, degree }
 import ./turn { Turn }
 
@@ -44,6 +44,30 @@ pub data Work { scene: Scene, selection: Selection = :nothing }
 
 // `now` is the moment that the person is looking at.
 pub fn Work.after(self, change: Change, now: Tick) -> Work {
+  // A turn that's retimed or stretched keeps its degrees, its direction and its gentleness.
+  claim if succeeds and change is :set_timing(timing) and @turn() is some(before) {
+    result.turn() is some(cue) and cue.what == before.what and cue.length == timing.length
+  }
+
+  // No change loses or alters a cue that it isn't meant for.
+  claim if succeeds {
+    every drive: Drive { turns_follow(self, change, result, drive) }
+  }
+
+  claim if succeeds {
+    every actor in 0..@scene.actors.size { moves_follow(self, change, result, actor) }
+  }
+
+  // Nor does any other change shift the limit or the edges, by which steps are flagged.
+  claim if succeeds {
+    result.scene.limit == (if change is :set_limit(limit) { limit } else { @scene.limit })
+      and result.scene.revolve.rims
+        == (if change is :set_rims(rims) { rims } else { @scene.revolve.rims })
+  }
+
+  // An edit is only refused if it needs room that isn't free.
+  claim if fails { needs_room(self, change) }
+
   var work = copy self
   match change {
     :add_piece(kind) => work.selection = additions.add_piece(edit work.scene, kind, now)
@@ -161,4 +185,66 @@ fn Work.put_turn(edit self, cue: Cue<Turn>) {
 fn Work.put_move(edit self, cue: Cue<Move>) {
   :move(actor, i) = @selection else return
   @selection = :move(actor, @scene.actors[actor].moves.replace(i, cue))
+}
+
+// What each change does to one floor's turns.
+spec fn turns_follow(work: Work, change: Change, changed: Work, drive: Drive) -> Bool {
+  (before, after) = (work.scene.revolve.turns(drive), changed.scene.revolve.turns(drive))
+  landed = if changed.selection is :turn(floor, i) and floor == drive { Int(i) } else { -1 }
+  if change == :add_turn(drive) { return landed >= 0 and is_added(before, after, landed) }
+  :turn(chosen, position) = work.selection else return after == before
+  cue = before.cues.get(position) else return after == before
+  if chosen != drive { return after == before }
+  match change {
+    :remove => is_removed(before, position, after)
+    :set_timing(timing) => is_replaced(before, position, timed(cue, timing), after, landed)
+    :set_turn(turn) => landed == position
+      and after.cues == before.cues.with_item_at(position, Cue { ..cue, what: turn })
+    else => after == before
+  }
+}
+
+// What each change does to one actor's moves.
+spec fn moves_follow(work: Work, change: Change, changed: Work, actor: Size) -> Bool {
+  gone = if change is :remove and work.selection is :actor(i) {
+    Int(i)
+  } else {
+    work.scene.actors.size
+  }
+
+  if actor == gone { return true }
+  before = work.scene.actors.get(actor)?.moves else return false
+  after =
+    changed.scene.actors.get(if actor > gone { actor - 1 } else { actor })?.moves else return false
+  landed = if changed.selection is :move(who, i) and who == actor { Int(i) } else { -1 }
+  if change == :add_walk(actor) or change == :add_hold(actor) {
+    return landed >= 0 and is_added(before, after, landed)
+  }
+
+  :move(chosen, position) = work.selection else return after == before
+  cue = before.cues.get(position) else return after == before
+  if chosen != actor { return after == before }
+  match change {
+    :remove => is_removed(before, position, after)
+    :set_timing(timing) => is_replaced(before, position, timed(cue, timing), after, landed)
+    :set_frame(_) | :set_spot(_) | :drop_at(_) => landed == position
+      and after.cues.get(position) is some(edited)
+      and after.cues == before.cues.with_item_at(position, Cue { ..cue, what: edited.what })
+    else => after == before
+  }
+}
+
+spec fn timed<T>(cue: Cue<T>, timing: Timing) -> Cue<T> {
+  Cue { start: timing.start, length: timing.length, what: cue.what }
+}
+
+spec fn needs_room(work: Work, change: Change) -> Bool {
+  :set_timing(timing) = change
+    else return change is :add_piece(_) | :add_actor | :add_turn(_) | :add_walk(_) | :add_hold(_)
+  match work.selection {
+    :turn(drive, i) => not work.scene.revolve.turns(drive).has_room(i, timing.start, timing.length)
+    :move(actor, i) => actor < work.scene.actors.size
+      and not work.scene.actors[actor].moves.has_room(i, timing.start, timing.length)
+    else => false
+  }
 }

@@ -82,7 +82,7 @@ pub fn Schedule.add<T: Copy + Owned>(edit self, cue: Cue<T>) -> Size {
 
 pub fn Schedule.remove(edit self, position: Size) {
   require position < @cues.size
-  claim identical(@cues, (old @cues)[..position] + (old @cues)[position + 1..])
+  claim is_removed(old self, position, self)
 
   _ = @cues.remove(position)
 }
@@ -103,6 +103,18 @@ pub fn Schedule.replace<T: Copy + Owned>(edit self, position: Size, cue: Cue<T>)
   new_position = changed.add(cue)
   self = changed
   new_position
+}
+
+// There's one more cue, at `landed`, and the others have at most been delayed.
+pub spec fn is_added<T>(before: Schedule<T>, after: Schedule<T>, landed: Int) -> Bool {
+  after.cues.size == before.cues.size + 1 and every i, other in before.cues {
+    is_delayed(other, after.cues[if i < landed { i } else { i + 1 }])
+  }
+}
+
+pub spec fn is_removed<T>(before: Schedule<T>, position: Int, after: Schedule<T>) -> Bool {
+  0 <= position < before.cues.size
+    and identical(after.cues, before.cues[..position] + before.cues[position + 1..])
 }
 
 // `cue` has taken the place of the one at `position`, and is now at `landed`. The others are all
