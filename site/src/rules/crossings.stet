@@ -29,17 +29,15 @@ table outside(edge: Drive) -> Floor {
 // How fast the two sides of an edge slide past each other. It's rounded up, and 710/113 is a shade
 // over 2π, so an edge that's barely over a limit isn't let off.
 pub fn edge_speed(revolve: Revolve, edge: Drive, tick: Tick) -> Int {
+  claim is_speed_of(revolve, edge, tick, result)
+
   slip = (revolve.rate(edge.floor, tick) - revolve.rate(outside(edge), tick)).abs()
   (slip * revolve.rims.radius(edge) * 710).ceil_div(113 * 10 * full_circle / second)
 }
 
 pub fn find(route: Route, limit: Limit) -> List<Crossing> {
   // No step over an edge is missed, at any moment of the scene.
-  claim every tick in 0..last_tick {
-    every edge: Drive {
-      not steps_over(route, edge, tick) or is_listed(result, edge, tick)
-    }
-  }
+  claim misses_no_step(route, result)
 
   // Each one really happens, and is flagged exactly when its edge is over the limit.
   claim every crossing in result { steps_over(route, crossing.edge, crossing.tick) }
@@ -47,11 +45,22 @@ pub fn find(route: Route, limit: Limit) -> List<Crossing> {
     crossing.is_flagged == is_over_limit(route.revolve, crossing.edge, crossing.tick, limit)
   }
 
+  // Each has its true direction and speed, and is listed once, in order of time.
+  claim are_steps_of(route, limit, result)
+
   var found = List<Crossing>()
   for done, leg in route.legs {
     invariant every i in 0..done { has_every_step(found, route.revolve, route.legs[i]) }
+    invariant every crossing in found { is_step_of(route, limit, crossing) }
+    invariant every crossing in found { done > 0 and crossing.tick < route.legs[done - 1].end }
+    invariant is_in_order(found)
 
-    found.append(find_on_leg(route.revolve, leg, limit))
+    on_leg = find_on_leg(route.revolve, leg, limit)
+    prove every crossing in on_leg { is_step_of(route, limit, crossing) } by {
+      leg_sets_the_radius(route, done, crossing.tick)
+    }
+
+    found.append(on_leg)
   }
 
   prove every tick in 0..last_tick {
@@ -62,6 +71,8 @@ pub fn find(route: Route, limit: Limit) -> List<Crossing> {
     only_legs_cross(route, tick)
   }
 
+  prove misses_no_step(route, found)
+  prove every crossing in found { is_step_of(route, limit, crossing) }
   found
 }
 
@@ -72,6 +83,14 @@ pub fn find_on_leg(revolve: Revolve, leg: Leg, limit: Limit) -> List<Crossing> {
   claim every crossing in result {
     crossing.is_flagged == is_over_limit(revolve, crossing.edge, crossing.tick, limit)
   }
+
+  claim every crossing in result {
+    is_speed_of(revolve, crossing.edge, crossing.tick, crossing.speed)
+      and crossing.is_inward
+        == (leg.mark_at(crossing.tick).radius > revolve.rims.radius(crossing.edge))
+  }
+
+  claim is_in_order(result)
 
   var found = List<Crossing>()
   var before = leg.from.radius
@@ -96,6 +115,46 @@ pub fn find_on_leg(revolve: Revolve, leg: Leg, limit: Limit) -> List<Crossing> {
   found
 }
 
+// These are all of the route's steps and no others, and all that each says of itself is true.
+pub spec fn are_steps_of(route: Route, limit: Limit, crossings: [Crossing]) -> Bool {
+  is_in_order(crossings)
+    and misses_no_step(route, crossings)
+    and every crossing in crossings { is_step_of(route, limit, crossing) }
+}
+
+spec fn misses_no_step(route: Route, crossings: [Crossing]) -> Bool {
+  every tick in 0..last_tick {
+    every edge: Drive {
+      not steps_over(route, edge, tick) or is_listed(crossings, edge, tick)
+    }
+  }
+}
+
+spec fn is_step_of(route: Route, limit: Limit, it: Crossing) -> Bool {
+  opaque
+
+  steps_over(route, it.edge, it.tick)
+    and it.is_inward == (route.spot_at(it.tick + 1).radius < route.spot_at(it.tick).radius)
+    and is_speed_of(route.revolve, it.edge, it.tick, it.speed)
+    and it.is_flagged == is_over_limit(route.revolve, it.edge, it.tick, limit)
+    and any leg in route.legs { leg.start <= it.tick < leg.end }
+}
+
+// This is what the brief says must be flagged.
+pub spec fn is_fast_step(route: Route, edge: Drive, tick: Tick, limit: Limit) -> Bool {
+  steps_over(route, edge, tick) and is_over_limit(route.revolve, edge, tick, limit)
+}
+
+spec fn is_in_order(crossings: [Crossing]) -> Bool {
+  every j, later in crossings {
+    every i in 0..j {
+      earlier = crossings[i]
+      earlier.tick < later.tick
+        or (earlier.tick == later.tick and earlier.edge == :disk and later.edge == :ring)
+    }
+  }
+}
+
 spec fn is_listed(crossings: [Crossing], edge: Drive, tick: Int) -> Bool {
   any crossing in crossings { crossing.edge == edge and crossing.tick == tick }
 }
@@ -115,9 +174,20 @@ spec fn leg_steps_over(revolve: Revolve, leg: Leg, edge: Drive, tick: Tick) -> B
     and (leg.mark_at(tick).radius <= rim) != (leg.mark_at(tick + 1).radius <= rim)
 }
 
-// This compares millimeters a second, as circles a second times 2πr, with nothing rounded.
 spec fn is_over_limit(revolve: Revolve, edge: Drive, tick: Tick, limit: Limit) -> Bool {
-  if tick == last_tick { return false }
+  exact_speed(revolve, edge, tick) > limit * 10 * 113 * full_circle
+}
+
+// It's the edge's speed, rounded up to a whole centimeter a second.
+spec fn is_speed_of(revolve: Revolve, edge: Drive, tick: Tick, speed: Int) -> Bool {
+  centimeter = 10 * 113 * full_circle
+  (speed - 1) * centimeter < exact_speed(revolve, edge, tick) <= speed * centimeter
+}
+
+// Millimeters a second, as circles a second times 2πr. It's 113 × `full_circle` times too large, so
+// that nothing is rounded.
+spec fn exact_speed(revolve: Revolve, edge: Drive, tick: Tick) -> Int {
+  if tick == last_tick { return 0 }
   disk = revolve.angle(:disk, tick + 1) - revolve.angle(:disk, tick)
   ring = revolve.angle(:ring, tick + 1) - revolve.angle(:ring, tick)
   (slip, radius) = match edge {
@@ -125,7 +195,7 @@ spec fn is_over_limit(revolve: Revolve, edge: Drive, tick: Tick, limit: Limit) -
     :ring => (ring, revolve.rims.ring)
   }
 
-  max(slip, -slip) * radius * 710 * second > limit * 10 * 113 * full_circle
+  max(slip, -slip) * radius * 710 * second
 }
 
 spec fn has_every_step(crossings: [Crossing], revolve: Revolve, leg: Leg) -> Bool {
@@ -133,6 +203,16 @@ spec fn has_every_step(crossings: [Crossing], revolve: Revolve, leg: Leg) -> Boo
     every edge: Drive {
       not leg_steps_over(revolve, leg, edge, tick) or is_listed(crossings, edge, tick)
     }
+  }
+}
+
+// A step is named by the floors that the actor really leaves and lands on, so long as they don't
+// leap the whole ring in one tick. A test shows that no walk is fast enough for that.
+pub proof fn names_its_floors(route: Route, limit: Limit, crossings: [Crossing]) {
+  require are_steps_of(route, limit, crossings)
+  claim every it in crossings {
+    (before, after) = (route.floor_at(it.tick), route.floor_at(it.tick + 1))
+    if before == :ring or after == :ring { it.from() == before and it.onto() == after }
   }
 }
 
@@ -146,4 +226,15 @@ proof fn only_legs_cross(route: Route, tick: Tick) {
       and leg.mark_at(tick).radius == before
       and leg.mark_at(tick + 1).radius == after
   }
+}
+
+proof fn leg_sets_the_radius(route: Route, position: Size, tick: Tick) {
+  require position < route.legs.size
+
+  spec leg = route.legs[position]
+
+  require leg.start <= tick < leg.end
+
+  claim route.spot_at(tick).radius == leg.mark_at(tick).radius
+  claim route.spot_at(tick + 1).radius == leg.mark_at(tick + 1).radius
 }

@@ -1,5 +1,8 @@
+import ./revolve { Rims, narrowest_ring }
+import ./route { Move }
 import ./samples { hold, route_of, steady, turning, walk }
-import ./spot { Spot }
+import ./schedule { Cue, shortest_cue }
+import ./spot { Spot, stage_radius }
 
 // Walks in at 1 m/s, and so is at the ring's edge after 1 s and at the disk's after 3 s.
 fn walking_in(revolve: Revolve) -> Route {
@@ -34,4 +37,15 @@ test "standing or holding right on an edge crosses nothing, but the first step o
     hold(3, 9, :stage), walk(10, 11, :disk, Spot.at(4900, 220)),
   ])
   expect find(route, 50).map(it => it.tick) == [1000]
+}
+
+test "even the fastest walk sets foot on the narrowest ring" (drawn: Rims, degrees: u16) {
+  revolve = Revolve { rims: Rims { disk: drawn.disk, ring: drawn.disk + narrowest_ring } }
+  across = Move { frame: :stage, mark: Spot.at(stage_radius, Int(degrees) + 180) }
+  route = route_of(revolve, Spot.at(stage_radius, degrees), [
+    Cue { start: 0, length: shortest_cue, what: across },
+  ])
+  found = find(route, 50)
+  expect found.map(it => (route.floor_at(it.tick), route.floor_at(it.landing())))
+    == [(:stage, :ring), (:ring, :disk), (:disk, :ring), (:ring, :stage)]
 }

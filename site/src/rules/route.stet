@@ -70,6 +70,8 @@ pub fn Route.new(revolve: Revolve, opening: Spot, moves: Schedule<Move>) -> Rout
 
 // Where the audience sees the actor.
 pub fn Route.spot_at(self, tick: Tick) -> Spot {
+  claim never panics
+
   latest = @legs.last_where(leg => leg.start < tick)
   if latest is some(leg) and tick < leg.end {
     return @revolve.seen(leg.mark_at(tick), leg.frame, tick)

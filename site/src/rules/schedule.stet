@@ -6,6 +6,7 @@ import json { Json }
 pub const second = 100
 pub const last_tick = 600 * second
 pub const shortest_cue = second / 2
+pub const most_cues = last_tick / shortest_cue
 
 pub type Tick = Int where 0 <= it <= last_tick
 pub type Length = Int where shortest_cue <= it <= last_tick
@@ -203,4 +204,10 @@ proof fn earlier_cues_come_first<T>(cues: [Cue<T>], start: Tick) {
   }
 
   if cues.size > 0 { earlier_cues_come_first(cues[..cues.size - 1], start) }
+}
+
+pub proof fn Schedule.is_not_long(self) {
+  claim @cues.size <= most_cues
+
+  prove every i in 0..@cues.size { @cues[i].start >= i * shortest_cue }
 }

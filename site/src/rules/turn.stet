@@ -1,6 +1,6 @@
 // A turn gathers speed evenly, runs at a steady speed, and then slows evenly to a stop.
 import json { Json }
-import ./schedule { Cue, Length, Schedule, Tick, last_tick, second }
+import ./schedule { Cue, Length, Schedule, Tick, last_tick, most_cues, second }
 import ./spot { degree }
 
 pub table Direction | label: Str         | sign: Int {
@@ -36,6 +36,7 @@ fn Shape.sides(self) -> Int { 2 * @length - @rise - @fall }
 // The area up to a moment, if the trapezoid's height is twice `scale`.
 fn Shape.area_until(self, elapsed: Tick, scale: Sweep) -> Int {
   require elapsed <= @length
+  claim 0 <= result <= scale * @sides()
 
   left = @length - elapsed
   if elapsed < @rise { return ramp_area(elapsed, @rise, scale) }
@@ -45,6 +46,7 @@ fn Shape.area_until(self, elapsed: Tick, scale: Sweep) -> Int {
 
 fn ramp_area(elapsed: Ease, ease: Ease, scale: Sweep) -> Int {
   require ease > 0
+  claim if elapsed <= ease { 0 <= result <= scale * ease }
 
   scale * elapsed * elapsed / ease
 }
@@ -53,6 +55,8 @@ fn ramp_area(elapsed: Ease, ease: Ease, scale: Sweep) -> Int {
 pub fn progress(cue: Cue<Turn>, tick: Tick) -> Int {
   claim if tick <= cue.start { result == 0 }
   claim if tick >= cue.end() { result == cue.what.degrees * degree }
+  claim 0 <= result <= cue.what.degrees * degree
+  claim never panics
 
   whole = cue.what.degrees * degree
   if tick <= cue.start { return 0 }
@@ -68,6 +72,10 @@ pub fn top_rate(cue: Cue<Turn>) -> Int {
 
 // How far clockwise these turns have taken a floor. It's never reduced to less than a circle.
 pub fn angle_after(turns: Schedule<Turn>, tick: Tick) -> Int {
+  claim never panics
+  claim result.abs() <= most_cues * most_degrees * degree
+
+  proof turns.is_not_long()
   turns.cues.sum(cue => cue.what.direction.sign * progress(cue, tick))
 }
 
