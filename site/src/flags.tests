@@ -1,7 +1,8 @@
-import test_tabs { css }
+import test_tabs { css, role }
 import ./rehearsal { drill, open_scene, seek }
-import ./rules/samples { steady, turning }
+import ./rules/samples { steady, turning, walk }
 import ./rules/scene { Actor, Scene }
+import ./rules/spot { Spot }
 
 with test_tabs
 
@@ -29,6 +30,41 @@ test "flags at the same moment are visited in turn" {
   for name in ["Wyn", "Twin", "Wyn"] {
     tab.click("2 flagged steps")
     expect tab.is_visible("{name} walks")
+  }
+}
+
+// Wyn walks out again from 18 s, and Sam steps off the disk at 8 s and off the ring at 10 s.
+fn busy_drill() -> Scene {
+  var scene = Scene { ..drill(), limit: 80 }
+  _ = scene.actors[2].moves.add(walk(18, 22, :disk, Spot.at(6000, 108)))
+  _ = scene.actors[0].moves.add(walk(6, 11, :disk, Spot.at(6000, 0)))
+  scene
+}
+
+test "each flag is on the sheet, the timeline and the plan, and in its own move's settings" {
+  // The disk's edge moves at 0.942 m/s, and the ring adds 0.471 to that. Its own moves at 0.785.
+  tab = open_scene(busy_drill())
+  tab.click(role(:tab, "Steps across edges"))
+  expect tab.texts(css(".sheet-steps tbody tr")) == [
+    "0:08.0 Sam disk → ring 1.42 m/s Over the limit",
+    "0:10.0 Sam ring → stage 0.79 m/s Within the limit",
+    "0:11.0 Wyn stage → ring 0.79 m/s Within the limit",
+    "0:13.0 Wyn ring → disk 1.42 m/s Over the limit",
+    "0:19.0 Wyn disk → ring 0.95 m/s Over the limit",
+    "0:21.0 Wyn ring → stage 0.00 m/s Within the limit",
+  ]
+  for (name, count) in [("Sam", 1), ("Hal", 0), ("Wyn", 2)] {
+    expect tab.count(css(".lane[data-name='{name}'] .flagged")) == count
+    expect tab.count(css(".from-stage .paths[data-name='{name}'] .flag")) == count
+  }
+
+  for (start, note) in [
+    ("6", "At 0:08.0, the step onto the ring is over an edge moving at 1.42 m/s."),
+    ("10", "At 0:13.0, the step onto the disk is over an edge moving at 1.42 m/s."),
+    ("18", "At 0:19.0, the step onto the ring is over an edge moving at 0.95 m/s."),
+  ] {
+    tab.click("3 flagged steps")
+    expect tab.value("Starts at") == start and tab.texts(css(".inspector .danger")) == [note]
   }
 }
 

@@ -1,6 +1,7 @@
 // The rows of the four sheets, in the words that they're printed in.
 import fields { Fields }
 import ./rules/blocking { Blocking }
+import ./rules/crossings { Crossing }
 import ./rules/doorways { LineUp }
 import ./rules/operator { Call }
 import ./rules/pace { Gait, Stretch }
@@ -98,9 +99,18 @@ fn facing(headings: [Text]) -> Text {
 }
 
 pub fn step_rows(blockings: [Blocking]) -> List<StepRow> {
+  // Each step has one row, with its own time, actor, direction, speed and flag.
+  claim is_permutation(result.map(unnumbered), blockings.flat_map(rows_due))
+  claim every i in 1..result.size { result[i - 1].tick <= result[i].tick }
+
   var rows = List<StepRow>()
-  for blocking in blockings {
-    for crossing in blocking.crossings {
+  for actor, blocking in blockings {
+    invariant rows.map(unnumbered) == blockings[..actor].flat_map(rows_due)
+
+    spec earlier = rows.map(unnumbered)
+    for i, crossing in blocking.crossings {
+      invariant rows.map(unnumbered) == earlier + rows_due(blocking)[..i]
+
       rows.push(StepRow {
         id: "{rows.size}",
         tick: crossing.landing(),
@@ -113,6 +123,37 @@ pub fn step_rows(blockings: [Blocking]) -> List<StepRow> {
   }
 
   rows.sorted_by(row => row.tick)
+}
+
+spec data Printed { tick: Int, actor: Text, step: Text, speed: Text, is_flagged: Bool }
+
+spec fn unnumbered(row: StepRow) -> Printed {
+  Printed {
+    tick: row.tick,
+    actor: row.actor,
+    step: row.step,
+    speed: row.speed,
+    is_flagged: row.is_flagged,
+  }
+}
+
+spec fn rows_due(blocking: Blocking) -> List<Printed> {
+  blocking.crossings.map(crossing => row_due(blocking, crossing))
+}
+
+spec fn row_due(blocking: Blocking, crossing: Crossing) -> Printed {
+  Printed {
+    tick: crossing.tick + 1,
+    actor: blocking.actor.name,
+    step: match (crossing.edge, crossing.is_inward) {
+      (:disk, true) => "ring → disk"
+      (:disk, false) => "disk → ring"
+      (:ring, true) => "stage → ring"
+      (:ring, false) => "ring → stage"
+    },
+    speed: "{crossing.speed / 100}.{crossing.speed / 10 % 10}{crossing.speed % 10} m/s",
+    is_flagged: crossing.is_flagged,
+  }
 }
 
 pub fn doorway_rows(line_ups: [LineUp], scenery: [Piece]) -> List<DoorwayRow> {

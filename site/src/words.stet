@@ -34,7 +34,11 @@ pub fn rpm(call: Call) -> Text {
 
 pub fn speed(meters_a_second: F64) -> Text { "{meters_a_second.to_fixed(2)} m/s" }
 
-pub fn edge_speed(centimeters_a_second: Int) -> Text { speed(F64(centimeters_a_second) / 100.0) }
+pub fn edge_speed(centimeters_a_second: Int) -> Text {
+  (meters, tenths, hundredths) =
+    (centimeters_a_second / 100, centimeters_a_second / 10 % 10, centimeters_a_second % 10)
+  "{meters}.{tenths}{hundredths} m/s"
+}
 
 pub fn frame_name(frame: Floor) -> Text {
   if frame == :stage { "the audience's view" } else { "the {frame.name}" }
@@ -60,3 +64,7 @@ pub fn pair(line_up: LineUp, scenery: [Piece]) -> Text {
 
 expect [0, 1234, 5996, 60000].map(clock) == ["0:00.0", "0:12.3", "1:00.0", "10:00.0"]
 expect [0, 449_600_000, -720 * degree].map(angle) == ["0°", "↻ 450°", "↺ 720°"]
+
+test "an edge's speed is written like any other" (centimeters_a_second: u32) {
+  expect edge_speed(centimeters_a_second) == speed(F64(centimeters_a_second) / 100.0)
+}

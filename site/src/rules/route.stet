@@ -49,13 +49,7 @@ pub fn Route.new(revolve: Revolve, opening: Spot, moves: Schedule<Move>) -> Rout
     revolve.seen(leg.from, leg.frame, leg.start) == result.spot_at(leg.start)
   }
 
-  claim every i, leg in result.legs {
-    cue = moves.cues[i]
-    leg.start == cue.start
-      and leg.end == cue.end()
-      and leg.frame == cue.what.frame
-      and leg.to == (cue.what.mark else leg.from)
-  }
+  claim result.follows(opening, moves)
 
   var legs = List<Leg>()
   for cue in moves.cues {
@@ -66,6 +60,17 @@ pub fn Route.new(revolve: Revolve, opening: Spot, moves: Schedule<Move>) -> Rout
   }
 
   Route { revolve, opening, legs }
+}
+
+// It starts at this spot, and has a leg for each of these moves, just as it was planned.
+pub spec fn Route.follows(self, opening: Spot, moves: Schedule<Move>) -> Bool {
+  @opening == opening and @legs.size == moves.cues.size and every i, leg in @legs {
+    cue = moves.cues[i]
+    leg.start == cue.start
+      and leg.end == cue.end()
+      and leg.frame == cue.what.frame
+      and leg.to == (cue.what.mark else leg.from)
+  }
 }
 
 // Where the audience sees the actor.
