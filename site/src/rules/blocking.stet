@@ -20,6 +20,7 @@ pub type Blocking {
 pub fn Blocking.new(actor: Actor, revolve: Revolve, limit: Limit) -> Blocking {
   claim result.actor == actor and result.limit == limit and result.route.revolve == revolve
   claim result.route == Route(revolve, actor.opening, actor.moves)
+  claim result.crossings == crossings.find(result.route, limit)
 
   route = Route(revolve, actor.opening, actor.moves)
   found = crossings.find(route, limit)

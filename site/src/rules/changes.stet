@@ -65,6 +65,11 @@ pub fn Work.after(self, change: Change, now: Tick) -> Work {
         == (if change is :set_rims(rims) { rims } else { @scene.revolve.rims })
   }
 
+  // Retiming a cue leaves everyone where they were as the scene opened.
+  claim if succeeds and change is :set_timing(_) {
+    every i, actor in @scene.actors { result.scene.actors.get(i)?.opening == actor.opening }
+  }
+
   // An edit is only refused if it needs room that isn't free.
   claim if fails { needs_room(self, change) }
 

@@ -228,7 +228,7 @@ proof fn only_legs_cross(route: Route, tick: Tick) {
   }
 }
 
-proof fn leg_sets_the_radius(route: Route, position: Size, tick: Tick) {
+pub proof fn leg_sets_the_radius(route: Route, position: Size, tick: Tick) {
   require position < route.legs.size
 
   spec leg = route.legs[position]

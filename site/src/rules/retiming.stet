@@ -1,28 +1,41 @@
 // Looks for another time at which a flagged walk could be made.
 import ./blocking { Blocking }
-import ./crossings { Limit }
-import ./route { Route }
-import ./schedule { Cue, Tick, last_tick, second }
+import ./changes { Timing, Work }
+import ./crossings
+import ./route { Move, Route }
+import ./schedule { Cue, Schedule, Tick, last_tick, second }
 
 const farthest_shift = 60 * second
 const shift_step = second / 2
 
 // The nearest start that clears this move's flags, without disturbing the actor's other moves or
 // adding to theirs.
-pub fn unflagged_start(blocking: Blocking, move: Size, limit: Limit) -> Tick? {
+pub fn unflagged_start(blocking: Blocking, move: Size) -> Tick? {
+  require move < blocking.actor.moves.cues.size
+
+  spec moves = blocking.actor.moves
+  claim if result is some(start) {
+    moves.has_room(move, start, moves.cues[move].length) and is_clear_from(blocking, move, start)
+  }
+
   cues = blocking.actor.moves.cues
   earliest = if move == 0 { 0 } else { cues[move - 1].end() }
   latest = (cues.get(move + 1)?.start else last_tick) - cues[move].length
   for shift in shift_step..=farthest_shift by shift_step {
     for start in [cues[move].start + shift, cues[move].start - shift] {
-      if earliest <= start <= latest and clears_flags(blocking, move, start, limit) { return start }
+      if earliest <= start <= latest and clears_flags(blocking, move, start) { return start }
     }
   }
 
   none
 }
 
-fn clears_flags(blocking: Blocking, move: Size, start: Tick, limit: Limit) -> Bool {
+fn clears_flags(blocking: Blocking, move: Size, start: Tick) -> Bool {
+  require move < blocking.actor.moves.cues.size
+  proved require blocking.actor.moves.has_room(move, start, blocking.actor.moves.cues[move].length)
+  claim if result { is_clear_from(blocking, move, start) }
+
+  limit = blocking.limit
   var moves = copy blocking.actor.moves
   moved = Cue { ..moves.cues[move], start }
   _ = moves.replace(move, moved) catch _ { return false }
@@ -32,5 +45,85 @@ fn clears_flags(blocking: Blocking, move: Size, start: Tick, limit: Limit) -> Bo
   }
 
   other_flags = blocking.flag_count() - blocking.crossings_in(move).count(it => it.is_flagged)
-  crossings.find(route, limit).count(it => it.is_flagged) <= other_flags
+  found = crossings.find(route, limit)
+
+  spec cue = blocking.actor.moves.cues[move]
+  prove other_flags == flags_outside(blocking, cue)
+  prove moves.cues == blocking.actor.moves.cues.with_item_at(move, moved)
+  prove route.legs[move].start == start and route.legs[move].end == start + cue.length
+  prove every it in found {
+    if start <= it.tick < start + cue.length { not it.is_flagged }
+  } by {
+    crossings.leg_sets_the_radius(route, move, it.tick)
+  }
+
+  prove if found.count(it => it.is_flagged) <= other_flags {
+    is_clear_with(blocking, moves, cue, start)
+  }
+
+  prove every other: Schedule<Move> {
+    if other.cues == moves.cues { identical(other, moves) }
+  }
+
+  found.count(it => it.is_flagged) <= other_flags
+}
+
+// With this start, and nothing else changed, the move has no flags, and the others have no more
+// between them than they had.
+spec fn is_clear_from(blocking: Blocking, move: Size, start: Tick) -> Bool {
+  cues = blocking.actor.moves.cues
+  cue = cues.get(move) else return false
+  every moves: Schedule<Move> {
+    if moves.cues == cues.with_item_at(move, Cue { ..cue, start }) {
+      is_clear_with(blocking, moves, cue, start)
+    }
+  }
+}
+
+spec fn is_clear_with(
+  blocking: Blocking,
+  moves: Schedule<Move>,
+  cue: Cue<Move>,
+  start: Tick,
+) -> Bool {
+  if Route(blocking.route.revolve, blocking.actor.opening, moves) returns route
+      and crossings.find(route, blocking.limit) returns found {
+    (every it in found {
+      not (it.is_flagged and start <= it.tick < start + cue.length)
+    }) and found.count(it => it.is_flagged) <= flags_outside(blocking, cue)
+  }
+}
+
+spec fn flags_outside(blocking: Blocking, cue: Cue<Move>) -> Int {
+  blocking.crossings.count(it => it.is_flagged and not (cue.start <= it.tick < cue.end()))
+}
+
+// This follows the button from the search, through the edit, to the steps that the page then has.
+pub proof fn clears_the_move(
+  work: Work,
+  actor: Size,
+  move: Size,
+  before: Blocking,
+  start: Tick,
+  now: Tick,
+) {
+  require work.selection == :move(actor, move), work.scene.actors.get(actor) == before.actor
+  require before.route.revolve == work.scene.revolve, before.limit == work.scene.limit
+  require move < before.actor.moves.cues.size
+  require unflagged_start(before, move) == start
+
+  spec cues = before.actor.moves.cues
+  spec length = cues[move].length
+  claim if work.after(:set_timing(Timing { start, length }), now) returns changed {
+    changed.scene.actors[actor].moves.cues == cues.with_item_at(move, Cue { ..cues[move], start })
+  }
+
+  claim if work.after(:set_timing(Timing { start, length }), now) returns changed
+      and Blocking(
+        changed.scene.actors[actor],
+        changed.scene.revolve,
+        changed.scene.limit,
+      ) returns after {
+    every it in after.crossings { not (it.is_flagged and start <= it.tick < start + length) }
+  }
 }

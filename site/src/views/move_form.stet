@@ -40,7 +40,7 @@ pub view MoveForm(blocking: Blocking, move: Size) {
 }
 
 fn retime(blocking: Blocking, move: Size) {
-  start = retiming.unflagged_start(blocking, move, editor.limit) else return toasts.show(
+  start = retiming.unflagged_start(blocking, move) else return toasts.show(
     "No free start was found within a minute of this one. Try a slower turn.",
     kind: :warning,
   )

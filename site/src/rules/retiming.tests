@@ -1,0 +1,69 @@
+import ./changes { Change }
+import ./crossings { Limit }
+import ./revolve { Floor }
+import ./samples { DrawnCues, DrawnRevolve, hold, steady, turning, walk }
+import ./scene { Actor, Scene }
+import ./spot { Spot }
+
+fn ann(opening: Spot, moves: Schedule<Move>) -> Actor {
+  Actor { name: "Ann", costume: :sky, opening, moves }
+}
+
+fn blocking_of(scene: Scene) -> Blocking { Blocking(scene.actors[0], scene.revolve, scene.limit) }
+
+// Makes the edit as a person would, and looks at what comes of it.
+fn is_good_start(scene: Scene, move: Size, start: Tick) -> Bool {
+  cues = scene.actors[0].moves.cues
+  change: Change = :set_timing(Timing { start, length: cues[move].length })
+  changed = Work { scene, selection: :move(0, move) }.after(change, 0) catch _ { return false }
+  var wanted = copy cues
+  wanted[move].start = start
+  if changed.scene.actors[0].moves.cues != wanted { return false }
+  before = blocking.flags([blocking_of(scene)])
+  after = blocking.flags([blocking_of(changed.scene)])
+  after.all(it => it.move != move) and after.size <= before.count(it => it.move != move)
+}
+
+test "the search gives the nearest good half second, and the later of two that tie" (
+  drawn: DrawnRevolve,
+  others: DrawnCues<Move>,
+  sets_off: u8,
+  frame: Floor,
+  limit: Limit,
+) {
+  // This walk makes sure that there are edges to cross.
+  var moves = others.schedule()
+  _ = moves.add(walk(sets_off % 8, sets_off % 8 + 2, frame, Spot.at(0, 0)))
+  scene = Scene {
+    title: "Drawn",
+    revolve: drawn.revolve(),
+    limit,
+    actors: [ann(Spot.at(6500, 0), moves)],
+  }
+
+  for move in Set.of(blocking.flags([blocking_of(scene)]).map(it => it.move)) {
+    planned = moves.cues[move].start
+    starts = List
+      .filled_by(241, i => planned + (i - 120) * 50)
+      .filter_map(it => Tick.of(it))
+      .sorted_by(it => ((it - planned).abs(), -it))
+    expect unflagged_start(blocking_of(scene), move)
+      == starts.first_where(it => is_good_start(scene, move, it))
+  }
+}
+
+test "the search reaches a minute either way, and right up to the next move" {
+  // She lands on the ring a second after she sets off.
+  (from, until, next_move, start) = each(
+    (0, 160, 162, Tick.of(16000)),
+    (0, 161, 300, none),
+    (0, 160, 161, none),
+    (41, 300, 300, Tick.of(4000)),
+    (40, 300, 300, none),
+  )
+  turn = steady(from, until, 3600)
+  revolve = turning(ring: [Cue { ..turn, length: turn.length + 50 }])
+  moves =
+    Schedule.in_order([walk(100, 102, :stage, Spot.at(4000, 0)), hold(next_move, 400, :stage)])
+  expect unflagged_start(Blocking(ann(Spot.at(6000, 0), moves), revolve, 50), 0) == start
+}
