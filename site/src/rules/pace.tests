@@ -72,3 +72,21 @@ test "someone who walks as they're told, and is carried by the floor, arrives at
   // Each tick's step is straight where the path curves, which adds up to a few centimeters.
   expect (position - route.spot_at(600).vector()).length() < 0.2
 }
+
+test "each heading covers an eighth of a circle" {
+  // The audience's left is the actors' right.
+  (degrees, name) = each(
+    (0, "downstage"),
+    (45, "down right"),
+    (90, "stage right"),
+    (135, "up right"),
+    (180, "upstage"),
+    (-135, "up left"),
+    (-90, "stage left"),
+    (-45, "down left"),
+  )
+  expect heading(Spot.at(1000, degrees + each(-22, 0, 22)).vector()) == name
+}
+
+expect [0.0, 0.01, 0.89, 0.9, 1.49, 1.5, 2.09, 2.1, 3.99, 4.0].map(speed => Gait.at(speed))
+  == [:still, :stroll, :stroll, :walk, :walk, :brisk, :brisk, :run, :run, :impossible]
