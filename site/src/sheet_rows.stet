@@ -125,6 +125,7 @@ pub fn step_rows(blockings: [Blocking]) -> List<StepRow> {
   rows.sorted_by(row => row.tick)
 }
 
+// A step's row, without the id that only the table sees.
 spec data Printed { tick: Int, actor: Text, step: Text, speed: Text, is_flagged: Bool }
 
 spec fn unnumbered(row: StepRow) -> Printed {

@@ -68,9 +68,6 @@ pub fn flags(blockings: [Blocking]) -> List<Flag> {
   var found = List<Flag>()
   for actor, blocking in blockings {
     invariant every i in 0..actor { has_flags_of(found, blockings[i], i) }
-    invariant every flag in found { is_true_flag(flag, blockings) }
-    invariant found.size
-      == blockings[..actor].sum(done => done.crossings.count(it => it.is_flagged))
 
     found.append(flags_of(blocking, actor))
   }

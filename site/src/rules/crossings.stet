@@ -228,6 +228,7 @@ proof fn only_legs_cross(route: Route, tick: Tick) {
   }
 }
 
+// While a leg is under way, it alone says how far the actor is from the center.
 pub proof fn leg_sets_the_radius(route: Route, position: Size, tick: Tick) {
   require position < route.legs.size
 

@@ -47,6 +47,7 @@ fn clears_flags(blocking: Blocking, move: Size, start: Tick) -> Bool {
   other_flags = blocking.flag_count() - blocking.crossings_in(move).count(it => it.is_flagged)
   found = crossings.find(route, limit)
 
+  // The leg has no flags by itself, so it has none as a part of the whole route.
   spec cue = blocking.actor.moves.cues[move]
   prove other_flags == flags_outside(blocking, cue)
   prove moves.cues == blocking.actor.moves.cues.with_item_at(move, moved)

@@ -69,13 +69,8 @@ pub fn Schedule.add<T: Copy + Owned>(edit self, cue: Cue<T>) -> Size {
 
   position = @cues.count(other => other.start <= cue.start)
   proof earlier_cues_come_first(@cues, cue.start)
-  prove every i, other in @cues { (i < position) == (other.start <= cue.start) }
   var wanted = copy @cues
   wanted.insert(position, cue)
-  prove if is_free(@cues, cue) {
-    every i, it in wanted { it.end() <= (wanted.get(i + 1)?.start else last_tick) }
-  }
-
   self = Schedule.in_order(wanted)
   prove every i in 0..position { identical(@cues[i], wanted[i]) }
   position

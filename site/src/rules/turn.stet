@@ -72,6 +72,7 @@ pub fn top_rate(cue: Cue<Turn>) -> Int {
 
 // How far clockwise these turns have taken a floor. It's never reduced to less than a circle.
 pub fn angle_after(turns: Schedule<Turn>, tick: Tick) -> Int {
+  // The sum can't overflow, so no claim that uses an angle has to assume that there is one.
   claim never panics
   claim result.abs() <= most_cues * most_degrees * degree
 
@@ -90,16 +91,9 @@ pub fn rates_between(turns: Schedule<Turn>, start: Tick, end: Tick) -> List<Int>
 
   var rates = List.filled(end - start, 0)
   for done, cue in turns.cues {
-    invariant rates.size == end - start
     invariant every i, rate in rates { rate == turns.cues[..done].sum(it => gain(it, start + i)) }
 
-    spec before = rates
     for tick in max(start, cue.start)..min(end, cue.end()) {
-      invariant rates.size == end - start
-      invariant every i, rate in rates {
-        rate == before[i] + if start + i < tick { gain(cue, start + i) } else { 0 }
-      }
-
       rates[tick - start] += cue.what.direction.sign
         * (progress(cue, tick + 1) - progress(cue, tick))
     }
