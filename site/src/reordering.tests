@@ -1,6 +1,9 @@
 // A start that's typed in can take a cue past others in its lane.
 import test_tabs { BrowserTab, css }
-import ./rehearsal { drill, open_scene, seek }
+import ./rehearsal { drill, enter, open_scene, seek }
+import ./rules/samples { hold, steady, turning }
+import ./rules/scene { Scene }
+import ./rules/schedule { Schedule }
 
 with test_tabs
 
@@ -24,4 +27,32 @@ test "a click that ends the entry selects the cue that was clicked" {
   tab = typing_an_earlier_start()
   tab.click("Edit Q2")
   expect tab.texts(css(".block[aria-pressed=true]")) == ["Q3 ↺ 90°"]
+}
+
+// A cue is known here by its length, which is 2, 3 or 4 s. Any of them fits in any gap.
+fn three_in_each_lane() -> Scene {
+  times = [(5, 7), (12, 15), (19, 23)]
+  var scene = Scene { ..drill(), revolve: turning(ring: times.map(it => steady(it.0, it.1, 9))) }
+  scene.actors[0].moves = Schedule.in_order(times.map(it => hold(it.0, it.1, :stage)))
+  scene
+}
+
+test "wherever a cue is sent, the focus and the pointer stay with what they were on" {
+  set_time_limit(180s)
+  tab = open_scene(three_in_each_lane())
+  label = each("Edit Q", "Edit Sam's move ")
+  for sent in 1..=3 {
+    for start in ["0", "8", "15", "24"] {
+      tab.click("{label}{sent}")
+      enter(tab, "Starts at", start)
+      expect tab.is_focused("Starts at") and tab.value("Lasts") == "{sent + 1}"
+      tab.click("Undo")
+
+      clicked = sent % 3 + 1
+      tab.type("Starts at", start)
+      tab.click("{label}{clicked}")
+      expect tab.value("Lasts") == "{clicked + 1}"
+      tab.click("Undo")
+    }
+  }
 }
