@@ -3,6 +3,7 @@ import storage
 import extra/undo { History }
 import widgets/dialog
 import widgets/toasts
+import ./cue_keys { CueKeys }
 import ./playback
 import ./rules/additions { NoRoom }
 import ./rules/blocking { Blocking }
@@ -18,6 +19,7 @@ data Drag { pointer: Int, draft: Work }
 
 var chosen = Selection.nothing
 var drag: Drag? = none
+pub var keys = CueKeys()
 var history = History<Work>.new(max_steps: 200)
 
 live saved = storage.slot("scene", examples.night_visitor(), on.outside_change: start_afresh())
@@ -58,6 +60,7 @@ pub fn apply(change: Change) {
     return toasts.show(reason, kind: :warning)
   }
 
+  if change is :set_timing(_) { @keys.follow(@chosen, changed.selection) }
   commit(changed)
 }
 
@@ -117,7 +120,9 @@ pub fn drag_to(change: Change) {
 }
 
 pub fn end_drag(event: PointerEvent) {
-  if is_dragged_by(event) { commit(@work) }
+  if not is_dragged_by(event) { return }
+  @keys.follow(@chosen, @selection)
+  commit(@work)
 }
 
 pub fn cancel_drag() { @drag = none }

@@ -29,6 +29,17 @@ test "a click that ends the entry selects the cue that was clicked" {
   expect tab.texts(css(".block[aria-pressed=true]")) == ["Q3 ↺ 90°"]
 }
 
+test "a cue that's dragged past another keeps the focus" {
+  tab = typing_an_earlier_start()
+  tab.press("enter")
+  tab.point_at("Edit Q2", 10.0, 10.0)
+  tab.pointer_down()
+  for pixels in [200.0, 400.0] { tab.point_at(css(".lane.ring .track"), pixels, 20.0) }
+  tab.pointer_up()
+  expect tab.texts(css(".lane.ring .block")) == ["Q2 ↺ 90°", "Q3 ↻ 90°"]
+  expect tab.is_focused("Edit Q3")
+}
+
 // A cue is known here by its length, which is 2, 3 or 4 s. Any of them fits in any gap.
 fn three_in_each_lane() -> Scene {
   times = [(5, 7), (12, 15), (19, 23)]

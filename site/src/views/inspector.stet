@@ -9,7 +9,7 @@ import ./turn_form { TurnForm }
 
 pub view Inspector() {
   <aside class="inspector panel" aria-label="Settings" tabindex="-1">
-    <Form key={editor.selection}/>
+    <Form key={editor.keys.at(editor.selection)}/>
   </aside>
 }
 

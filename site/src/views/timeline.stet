@@ -64,7 +64,8 @@ view FloorLane(drive: Drive) {
       </AddButton>
     </div>
     <div class="track">
-      for call in editor.calls.filter(it => it.drive == drive) key call.position {
+      calls = editor.calls.filter(it => it.drive == drive)
+      for call in calls key editor.keys.at(:turn(drive, call.position)) {
         <TurnBlock call={call}/>
       }
     </div>
@@ -99,7 +100,7 @@ view ActorLane(actor: Size, blocking: Blocking) {
       </AddButton>
     </div>
     <div class="track">
-      for move in 0..blocking.stretches.size {
+      for move in 0..blocking.stretches.size key editor.keys.at(:move(actor, move)) {
         <MoveBlock actor={actor} move={move} blocking={blocking}/>
       }
       for i, crossing in blocking.crossings key i {
