@@ -1,5 +1,6 @@
-import test_tabs { css }
+import test_tabs { BrowserTab, css }
 import ./rehearsal { drill, enter, open_scene }
+import ./rules/scenery { longest_name }
 
 with test_tabs
 
@@ -9,4 +10,36 @@ test "an actor with a long name can be given a walk" {
   enter(tab, "Name", "Ghost of Christmas Past")
   tab.click("Add a walk for Ghost of Christmas Past")
   expect tab.texts(css(".inspector h2")) == ["Ghost of Christmas Past walks"]
+}
+
+fn spills(tab: BrowserTab) -> List<Str> {
+  ["html", ".lane .heading", ".inspector"].filter(it => tab.overflows_horizontally(css(it)))
+}
+
+test "the widest names leave everything in its place, on a laptop, a phone and paper" {
+  set_time_limit(120s)
+  name = "W".repeat(longest_name)
+  var scene = drill()
+  scene.title = name
+  scene.scenery[0].name = name
+  scene.actors[2].name = name
+  tab = open_scene(scene)
+  for width in [1440, 390] {
+    tab.resize(width, 1000)
+    for target in [
+      ".chips :first-child",
+      ".lane[data-name^=W] .name",
+      ".lane[data-name^=W] .block",
+    ] {
+      expect spills(tab) == []
+      tab.click(css(target))
+      expect spills(tab) == []
+      tab.click("Done")
+    }
+  }
+
+  // That's the width of A4 inside its margins.
+  tab.resize(700, 1000)
+  tab.set_printing(true)
+  expect not tab.overflows_horizontally(css("html"))
 }
