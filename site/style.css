@@ -47,7 +47,7 @@
 
 .desk { grid-area: desk }
 
-h1 { margin: 0; font: 600 1.45rem / 1.15 var(--serif) }
+h1 { margin: 0; font: 600 1.45rem / 1.15 var(--serif); overflow-wrap: anywhere }
 
 .eyebrow {
   margin: 0;
@@ -103,10 +103,11 @@ h1 { margin: 0; font: 600 1.45rem / 1.15 var(--serif) }
 .inspector .segmented { display: flex; width: 100% }
 .inspector .segmented button { flex: auto }
 
-.note { margin: 0; font-size: 0.82rem; line-height: 1.35 }
+.note { margin: 0; font-size: 0.82rem; line-height: 1.35; overflow-wrap: anywhere }
 .note:not(.warning, .danger, .result) { color: var(--muted-foreground) }
 .beside { align-self: end }
 .chips { display: flex; flex-wrap: wrap; gap: 4px }
+.chips button { display: block; max-width: 100%; overflow: hidden; text-overflow: ellipsis }
 
 .sheets { grid-area: sheets; padding: 4px 14px 14px }
 .sheet > .note { margin-block: 12px 8px }
@@ -139,7 +140,9 @@ h1 { margin: 0; font: 600 1.45rem / 1.15 var(--serif) }
   :root { --font-size: 11px }
   .tools, .previews, .desk, .inspector, .sheets [role="tablist"] { display: none }
   .app, .app > main { display: block }
+  .app { padding-inline: 12px }
   .sheets { padding: 0; border: 0; background: none }
+  .sheet td.names { min-width: 8em; overflow-wrap: anywhere }
   .sheet h2 { margin: 20px 0 4px; break-after: avoid }
   .sheet > .note { break-after: avoid }
 }

@@ -73,7 +73,7 @@ view Cues() {
 }
 
 view Walks() {
-  live columns = [column("tick", "From"), column("actor", "Actor")] + unsorted([
+  live columns = [column("tick", "From"), column("actor", "Actor", cell_class: "names")] + unsorted([
     ("move", "Move"), ("floor", "On the"), ("facing", "Facing"), ("distance", "Covers"),
     ("average", "Average"), ("top", "Fastest"), ("gait", "Pace"),
   ])
@@ -106,7 +106,7 @@ view Walks() {
 }
 
 view Steps() {
-  live columns = [column("tick", "At"), column("actor", "Actor")]
+  live columns = [column("tick", "At"), column("actor", "Actor", cell_class: "names")]
     + unsorted([("step", "Step"), ("speed", "Edge speed"), ("is_flagged", "Flag")])
   live rows = sheet_rows.step_rows(editor.blockings)
   live table = data_table.table(@rows, row => row.id, @columns, is_paged: false)
@@ -132,7 +132,7 @@ view Steps() {
 }
 
 view Doorways() {
-  live columns = [column("tick", "Best at"), column("pair", "In line", cell_class: "wrap")]
+  live columns = [column("tick", "Best at"), column("pair", "In line", cell_class: "wrap names")]
     + unsorted([("opens", "From"), ("closes", "Until"), ("lasts", "For")])
   live rows = sheet_rows.doorway_rows(editor.line_ups, editor.scenery)
   live table = data_table.table(@rows, row => row.id, @columns, is_paged: false)

@@ -5,7 +5,7 @@
 .disk, .ring { color: var(--ink) }
 
 .heading { display: flex; align-items: center; gap: 2px; min-width: 0; padding: 0 6px 0 12px }
-.name { display: block; min-width: 0; overflow: hidden; color: inherit; font-weight: 600; text-overflow: ellipsis; white-space: nowrap }
+.name { display: block; flex: 0 1 auto; min-width: 0; overflow: hidden; color: inherit; font-weight: 600; text-overflow: ellipsis; white-space: nowrap }
 button.name:is(:hover, [aria-pressed="true"]) { text-decoration: underline; text-underline-offset: 4px }
 
 .reading {
