@@ -1,4 +1,4 @@
-import test_tabs { css }
+import test_tabs { BrowserTab, becomes_true, css, open_tab, role }
 import ./rehearsal { drill, open_scene, place }
 
 with test_tabs
@@ -44,4 +44,19 @@ test "the help lists the keys" {
   expect tab.is_visible("Play or pause")
   tab.click("Close")
   expect not tab.is_visible("Play or pause")
+}
+
+fn right_edge(tab: BrowserTab, selector: Str) -> F64 {
+  box = tab.bounding_box(css(selector))
+  box.x + box.width
+}
+
+test "the arrow keys bring the last column of a sheet into a narrow window" {
+  tab = open_tab("/")
+  tab.resize(780, 800)
+  tab.click(role(:tab, "Walking speeds"))
+  expect right_edge(tab, ".sheet-walks th:last-child") > 780.0
+  tab.focus(css(".sheet-walks .rows"))
+  for _ in 0..6 { tab.press("right") }
+  expect becomes_true(2s, () => right_edge(tab, ".sheet-walks th:last-child") <= 780.0)
 }
