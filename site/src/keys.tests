@@ -1,5 +1,7 @@
 import test_tabs { BrowserTab, becomes_true, css, open_tab, role }
 import ./rehearsal { drill, open_scene, place }
+import ./rules/samples { steady, turning }
+import ./rules/scene { Scene }
 
 with test_tabs
 
@@ -59,4 +61,36 @@ test "the arrow keys bring the last column of a sheet into a narrow window" {
   tab.focus(css(".sheet-walks .rows"))
   for _ in 0..6 { tab.press("right") }
   expect becomes_true(2s, () => right_edge(tab, ".sheet-walks th:last-child") <= 780.0)
+}
+
+fn is_within(tab: BrowserTab, part: Str, whole: Str) -> Bool {
+  tab.bounding_box(css(whole)).x - 1.0 <= tab.bounding_box(css(part)).x
+    and right_edge(tab, part) <= right_edge(tab, whole) + 1.0
+}
+
+test "the arrow keys reach both ends of all that scrolls sideways, and skip where it fits" {
+  set_time_limit(120s)
+  turns = [steady(0, 3, 90), steady(3, 9, 90)]
+  tab = open_scene(Scene { ..drill(), revolve: turning(disk: turns, ring: turns) })
+  tab.click(role(:tab, "Walking speeds"))
+  for (width, box, parts, control) in [
+    (390, ".lights", ".cue-light", ".lights"),
+    (700, ".previews", ".preview", ".previews button:last-child"),
+    (740, ".sheet-walks .rows", ".sheet-walks th", ".sheet-walks .rows"),
+    (740, ".sheet-walks .rows", ".sheet-walks th", ".sheet-walks tr:last-child .link"),
+  ] {
+    tab.resize(width, 800)
+    tab.focus(css(control))
+    expect not is_within(tab, "{parts}:last-child", box)
+    for (key, end) in [("right", "last"), ("left", "first")] {
+      for _ in 0..8 { tab.press(key) }
+      expect becomes_true(2s, () => is_within(tab, "{parts}:{end}-child", box))
+      expect tab.texts(css(".clock")) == ["0:00.0"]
+    }
+  }
+
+  tab.resize(1440, 1000)
+  tab.press("right")
+  tab.press_in("Ride the ring", "right")
+  expect tab.texts(css(".clock")) == ["0:02.0"]
 }
