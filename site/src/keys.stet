@@ -1,3 +1,4 @@
+import page
 import widgets/shortcuts { Command, Listener }
 import ./editor
 import ./playback
@@ -51,9 +52,21 @@ pub fn press(event: KeyEvent) {
 fn is_for_the_focus(event: KeyEvent) -> Bool {
   owners = match event.key {
     " " => "button:focus"
+    "ArrowLeft" | "ArrowRight" if can_scroll_sideways() => return true
     "ArrowLeft" | "ArrowRight" => "input:focus, [role=tab]:focus, [role=menuitem]:focus"
     else => return false
   }
 
   not Window.find(owners, "id").is_empty()
+}
+
+// Whether the focus is in a box that's too narrow to show all that it holds.
+fn can_scroll_sideways() -> Bool {
+  focused = ":is(.previews, .lights, .rows):focus-within"
+  box = page.rect(focused) else return false
+  first = page.rect("{focused} > :first-child") else return false
+  last = page.rect("{focused} > :last-child") else return false
+
+  // A table comes after a marker that stays put as it scrolls, so either may be farther left.
+  last.x + last.width - min(first.x, last.x) > box.width + 1.0
 }

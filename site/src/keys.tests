@@ -76,8 +76,8 @@ test "the arrow keys reach both ends of all that scrolls sideways, and skip wher
   for (width, box, parts, control) in [
     (390, ".lights", ".cue-light", ".lights"),
     (700, ".previews", ".preview", ".previews button:last-child"),
-    (740, ".sheet-walks .rows", ".sheet-walks th", ".sheet-walks .rows"),
-    (740, ".sheet-walks .rows", ".sheet-walks th", ".sheet-walks tr:last-child .link"),
+    (780, ".sheet-walks .rows", ".sheet-walks th", ".sheet-walks .rows"),
+    (780, ".sheet-walks .rows", ".sheet-walks th", ".sheet-walks [aria-label='Show 0:05.0']"),
   ] {
     tab.resize(width, 800)
     tab.focus(css(control))
