@@ -95,3 +95,14 @@ test "moves, flags, doorways and the playhead are drawn at their times" {
   graph = tab.attribute(css(".lane[data-name=Hal] .block path"), "d") else ""
   expect graph.starts_with("M0 0L0 -30L") and graph.ends_with("L99.8 -30L100 0")
 }
+
+test "adding a turn leaves the playhead where a deletion brought it" {
+  tab = open_scene(drill())
+  seek(tab, 30)
+  tab.click("Add a turn of the ring")
+  seek(tab, 38)
+  tab.click("Delete")
+  expect tab.texts(css(".clock")) == ["0:30.0"]
+  tab.click("Add a turn of the disk")
+  expect tab.texts(css(".clock")) == ["0:30.0"]
+}
