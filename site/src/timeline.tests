@@ -1,5 +1,7 @@
+import json
 import test_tabs { BrowserTab, css }
-import ./rehearsal { drill, open_scene, place, seek }
+import ./rehearsal { drill, enter, open_scene, place, seek }
+import ./rules/samples { steady }
 
 with test_tabs
 
@@ -105,4 +107,27 @@ test "adding a turn leaves the playhead where a deletion brought it" {
   expect tab.texts(css(".clock")) == ["0:30.0"]
   tab.click("Add a turn of the disk")
   expect tab.texts(css(".clock")) == ["0:30.0"]
+}
+
+test "however the scene shrinks and grows again, the playhead only moves to stay inside it" {
+  set_time_limit(120s)
+  tab = open_scene(drill())
+  var longer = drill()
+  _ = longer.revolve.ring_turns.add(steady(50, 58, 90))
+  for way in ["undo", "retime", "another tab"] {
+    tab.store(:local, "scene", json.encode(if way == "undo" { drill() } else { longer }))
+    tab.click("Edit Q2")
+    if way == "undo" { enter(tab, "Lasts", "53") }
+    if way == "retime" { tab.click("Edit Q3") }
+    seek(tab, 55)
+    for (is_long, length) in [(false, "3000"), (true, "6000")] {
+      match way {
+        "undo" => tab.click(if is_long { "Redo" } else { "Undo" })
+        "retime" => enter(tab, "Starts at", if is_long { "50" } else { "20" })
+        else => tab.store(:local, "scene", json.encode(if is_long { longer } else { drill() }))
+      }
+
+      expect tab.attribute("Time", "max") == length and tab.texts(css(".clock")) == ["0:30.0"]
+    }
+  }
 }
