@@ -25,6 +25,13 @@ pub fn toggle() {
   @is_playing = not @is_playing
 }
 
+// A playhead that a shorter scene has pushed back mustn't spring out again when the scene grows.
+task stay_in_the_scene {
+  restart on editor.length
+
+  @position = min(@position, F64(editor.length))
+}
+
 task play {
   run while @is_playing
 
