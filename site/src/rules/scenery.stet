@@ -59,3 +59,8 @@ test "a piece straddles an edge if any of it is on each side" {
   expect Piece("Table", :table, Spot.at(5400, 0)).straddles_an_edge(rims)
   expect not Piece("Table", :table, Spot.at(5500, 0)).straddles_an_edge(rims)
 }
+
+test "a table that just reaches an edge doesn't straddle it" {
+  table = Piece { name: "Table", kind: :table, spot: Spot.at(2200, 0), width: 1200 }
+  expect not table.straddles_an_edge(Rims { disk: 2800, ring: 5000 })
+}
