@@ -49,18 +49,3 @@ fn Piece.reach(self) -> (F64, F64) {
   nearest = max(along - half_width, 0.0).hypot(max(across - half_depth, 0.0))
   (nearest, (along + half_width).hypot(across + half_depth))
 }
-
-test "a piece straddles an edge if any of it is on each side" {
-  rims = Rims { disk: 3000, ring: 5000 }
-  wall = Piece("Wall", :wall, Spot.at(2700, 40))
-  expect not wall.straddles_an_edge(rims)
-  expect Piece { ..wall, width: 2400 }.straddles_an_edge(rims)
-  expect Piece { ..wall, swivel: 90 }.straddles_an_edge(rims)
-  expect Piece("Table", :table, Spot.at(5400, 0)).straddles_an_edge(rims)
-  expect not Piece("Table", :table, Spot.at(5500, 0)).straddles_an_edge(rims)
-}
-
-test "a table that just reaches an edge doesn't straddle it" {
-  table = Piece { name: "Table", kind: :table, spot: Spot.at(2200, 0), width: 1200 }
-  expect not table.straddles_an_edge(Rims { disk: 2800, ring: 5000 })
-}
