@@ -36,7 +36,10 @@ pub fn Piece.can_swivel(self) -> Bool { @kind is :wall | :bench }
 // Whether it stands partly on one floor and partly on another, where a turn would drag it apart.
 pub fn Piece.straddles_an_edge(self, rims: Rims) -> Bool {
   (nearest, farthest) = @reach()
-  Drive.all.any(drive => nearest < to_meters(rims.radius(drive)) < farthest)
+
+  // A piece that only touches an edge mustn't be put over it by a float's last digit.
+  (inner, outer) = (nearest.round_to(9), farthest.round_to(9))
+  Drive.all.any(drive => inner < to_meters(rims.radius(drive)) < outer)
 }
 
 // How near to the center it comes, and how far from it, in meters.
