@@ -73,10 +73,11 @@ view Cues() {
 }
 
 view Walks() {
-  live columns = [column("tick", "From"), column("actor", "Actor", cell_class: "names")] + unsorted([
-    ("move", "Move"), ("floor", "On the"), ("facing", "Facing"), ("distance", "Covers"),
-    ("average", "Average"), ("top", "Fastest"), ("gait", "Pace"),
-  ])
+  live columns = [column("tick", "From"), column("actor", "Actor", cell_class: "names")]
+    + unsorted([
+      ("move", "Move"), ("floor", "On the"), ("facing", "Facing"), ("distance", "Covers"),
+      ("average", "Average"), ("top", "Fastest"), ("gait", "Pace"),
+    ])
   live rows = sheet_rows.walk_rows(editor.blockings)
   live table = data_table.table(@rows, row => row.id, @columns, is_paged: false)
 
