@@ -58,6 +58,16 @@ pub fn Work.after(self, change: Change, now: Tick) -> Work {
     every actor in 0..@scene.actors.size { moves_follow(self, change, result, actor) }
   }
 
+  // Nor a piece of scenery, an actor or the title.
+  claim if succeeds {
+    scenery_follows(self, change, result) and cast_follows(self, change, result)
+  }
+
+  claim if succeeds {
+    result.scene.title
+      == (if change is :rename(name) and @selection is :nothing { name } else { @scene.title })
+  }
+
   // Nor does any other change shift the limit or the edges, by which steps are flagged.
   claim if succeeds {
     result.scene.limit == (if change is :set_limit(limit) { limit } else { @scene.limit })
@@ -236,6 +246,43 @@ spec fn moves_follow(work: Work, change: Change, changed: Work, actor: Size) -> 
       and after.cues.get(position) is some(edited)
       and after.cues == before.cues.with_item_at(position, Cue { ..cue, what: edited.what })
     else => after == before
+  }
+}
+
+// Only the piece that's selected can be altered or deleted.
+spec fn scenery_follows(work: Work, change: Change, changed: Work) -> Bool {
+  (before, after) = (work.scene.scenery, changed.scene.scenery)
+  if change is :add_piece(_) {
+    return after.size == before.size + 1 and after[..before.size] == before
+  }
+
+  :piece(chosen) = work.selection else return after == before
+  match change {
+    :remove => chosen < before.size and after == before[..chosen] + before[chosen + 1..]
+    :rename(_) | :set_spot(_) | :drop_at(_) | :set_width(_) | :set_swivel(_) => after.size
+        == before.size
+      and every i, piece in before { i == chosen or after[i] == piece }
+    else => after == before
+  }
+}
+
+// Likewise for the actors. What happens to their moves is in `moves_follow`.
+spec fn cast_follows(work: Work, change: Change, changed: Work) -> Bool {
+  (before, after) = (work.scene.actors, changed.scene.actors)
+  if change is :add_actor {
+    return after.size == before.size + 1 and after[..before.size] == before
+  }
+
+  chosen = if work.selection is :actor(i) { Int(i) } else { -1 }
+  if change is :remove and chosen >= 0 {
+    return chosen < before.size and after == before[..chosen] + before[chosen + 1..]
+  }
+
+  after.size == before.size and every i, actor in before {
+    after[i].costume == actor.costume
+      and (after[i].name == actor.name or (i == chosen and change is :rename(_)))
+      and (after[i].opening == actor.opening
+        or (i == chosen and change is :set_spot(_) | :drop_at(_)))
   }
 }
 

@@ -26,6 +26,7 @@ pub fn calls(revolve: Revolve) -> List<Call> {
   }
 
   claim every i in 1..result.size { result[i - 1].cue.start <= result[i].cue.start }
+  claim every i, call in result { call.number == i + 1 }
 
   var found = List<Call>()
   for position, cue in revolve.disk_turns.cues {

@@ -110,6 +110,20 @@ pub proof fn standing_rides_the_floor(route: Route, since: Tick, until: Tick) {
   claim floor_turned == turned_under(route.revolve, before, since, until)
 }
 
+// A move goes round with the floor that it's fixed to, and with no other, and ends on its mark.
+pub proof fn keeps_to_its_frame(route: Route, position: Size, tick: Tick) {
+  require position < route.legs.size
+
+  spec leg = route.legs[position]
+
+  require leg.start < tick <= leg.end
+
+  spec mark = if tick == leg.end { leg.to } else { leg.mark_at(tick) }
+  claim route.spot_at(tick).radius == mark.radius
+  claim route.spot_at(tick).bearing
+    == (mark.bearing + route.revolve.angle(leg.frame, tick)).floor_mod(full_circle)
+}
+
 // To the audience, someone who holds their place against the stage doesn't move at all.
 pub proof fn holding_looks_still(route: Route, position: Size, tick: Tick) {
   require position < route.legs.size

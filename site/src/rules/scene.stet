@@ -1,7 +1,7 @@
 // A Scene is all that a person has planned. Everything else on the page is worked out from it.
 import json { Json }
 import ./crossings { Limit }
-import ./revolve { Revolve }
+import ./revolve { Drive, Revolve }
 import ./route { Move }
 import ./scenery { Name, Piece }
 import ./schedule { Schedule, Tick, last_tick, second }
@@ -38,6 +38,15 @@ pub Scene is Json
 
 // A round length that leaves some room after the last cue.
 pub fn Scene.length(self) -> Tick {
+  // The playhead stops here, so a cue that went on longer couldn't be watched to its end.
+  claim every drive: Drive {
+    every cue in @revolve.turns(drive).cues { cue.end() <= result }
+  }
+
+  claim every actor in @actors {
+    every cue in actor.moves.cues { cue.end() <= result }
+  }
+
   var end = max(@revolve.disk_turns.end(), @revolve.ring_turns.end())
   for actor in @actors { end = max(end, actor.moves.end()) }
   ((end + 2 * second).ceil_div(10 * second) * 10 * second).clamp(30 * second, last_tick)
