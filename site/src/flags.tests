@@ -2,6 +2,7 @@ import test_tabs { css, role }
 import ./rehearsal { drill, open_scene, seek }
 import ./rules/samples { steady, turning, walk }
 import ./rules/scene { Actor, Scene }
+import ./rules/schedule { Schedule }
 import ./rules/spot { Spot }
 
 with test_tabs
@@ -66,6 +67,24 @@ test "each flag is on the sheet, the timeline and the plan, and in its own move'
     tab.click("3 flagged steps")
     expect tab.value("Starts at") == start and tab.texts(css(".inspector .danger")) == [note]
   }
+}
+
+test "a printout has every flag, though the screen only draws the rows in view" {
+  set_time_limit(120s)
+  var scene = Scene { ..drill(), revolve: turning(ring: [steady(0, 120, 1440)]) }
+  scene.actors[0].moves = Schedule.in_order(
+    List.filled_by(
+      120,
+      i => walk(i, i + 1, :ring, Spot.at(if i % 2 == 0 { 4000 } else { 2000 }, 0)),
+    )
+  )
+  scene.actors.truncate(1)
+  scene.limit = 50
+  tab = open_scene(scene)
+  tab.click(role(:tab, "Steps across edges"))
+  expect 0 < tab.count(css(".sheet-steps .badge")) < 120
+  tab.set_printing(true)
+  expect tab.texts(css(".sheet-steps .badge")) == List.filled(120, "Over the limit")
 }
 
 test "the cue lights count down to each turn" {

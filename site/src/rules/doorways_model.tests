@@ -4,7 +4,7 @@ import ./doorways { LineUp }
 import ./revolve { Revolve }
 import ./samples { DrawnRevolve, floor_under, steady, turning }
 import ./scenery { Piece, Width }
-import ./schedule { Tick }
+import ./schedule { Tick, last_tick }
 import ./spot { Spot, degree }
 
 // In millimeters.
@@ -86,7 +86,7 @@ data Spell { opens: Tick, best: Tick, closes: Tick? }
 
 fn Pair.spells(self, revolve: Revolve, width: F64) -> List<Spell> {
   var spells = List<Spell>(), ticks = List<Tick>(), was_in_line = false
-  for tick in 0..=max(revolve.disk_turns.end(), revolve.ring_turns.end()) + 5 {
+  for tick in 0..=min(max(revolve.disk_turns.end(), revolve.ring_turns.end()) + 5, last_tick) {
     now = @apart(revolve, tick)
     for apart in right_angles_between(@apart(revolve, max(tick - 1, 0)), now) + [now] {
       is_in_line = @is_in_line(apart, width)
@@ -184,4 +184,10 @@ test "doorways line up just when the path fits, at the extremes of width and pla
       }
     }
   }
+}
+
+test "doorways line up just when the path fits, over the longest scene" {
+  set_time_limit(120s)
+  revolve = turning(disk: [steady(0, 600, 3600)], ring: [steady(0, 90, 7), steady(300, 600, -3600)])
+  compare(revolve, [doorway(Spot.at(2000, 0), 1000), doorway(Spot.at(4000, 90), 1000)])
 }

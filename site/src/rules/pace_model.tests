@@ -4,7 +4,7 @@ import ./blocking { Blocking }
 import ./pace
 import ./revolve { Floor, Revolve }
 import ./route { Leg, Move }
-import ./samples { DrawnCues, DrawnRevolve, floor_under, hold, turning, walk }
+import ./samples { DrawnCues, DrawnRevolve, floor_under, hold, steady, turning, walk }
 import ./scene { Actor }
 import ./schedule { Cue, Schedule, Tick }
 import ./spot { Spot }
@@ -97,4 +97,10 @@ test "the sheet's speeds are those of the actor's footprints, at the extremes of
       }
     }
   }
+}
+
+test "the sheet's speeds are those of the actor's footprints, over the longest walk" {
+  set_time_limit(120s)
+  revolve = turning(disk: [steady(0, 600, 3600)], ring: [steady(0, 90, 7), steady(300, 600, -3600)])
+  compare(revolve, Spot.at(6500, 0), Schedule.in_order([walk(0, 600, :ring, Spot.at(4000, 170))]))
 }

@@ -67,3 +67,22 @@ test "the search reaches a minute either way, and right up to the next move" {
     Schedule.in_order([walk(100, 102, :stage, Spot.at(4000, 0)), hold(next_move, 400, :stage)])
   expect unflagged_start(Blocking(ann(Spot.at(6000, 0), moves), revolve, 50), 0) == start
 }
+
+test "a start that's found gives no other move more flags than it had" (
+  drawn: DrawnRevolve,
+  opening: Spot,
+  moves: DrawnCues<Move>,
+  limit: Limit,
+) {
+  before = Blocking(ann(opening, moves.schedule()), drawn.revolve(), limit)
+  for move, cue in before.actor.moves.cues {
+    start = unflagged_start(before, move) else continue
+    var retimed = copy before.actor.moves
+    _ = retimed.replace(move, Cue { ..cue, start })
+    after = Blocking(ann(opening, retimed), drawn.revolve(), limit)
+    for other in 0..retimed.cues.size {
+      expect after.crossings_in(other).count(it => it.is_flagged)
+        <= before.crossings_in(other).count(it => it.is_flagged)
+    }
+  }
+}
