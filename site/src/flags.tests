@@ -1,8 +1,9 @@
-import test_tabs { css, role }
-import ./rehearsal { drill, open_scene, seek }
+import test_tabs { BrowserTab, css, role }
+import ./rehearsal { drill, enter, open_scene, seek, solo }
+import ./rules/route { Move }
 import ./rules/samples { steady, turning, walk }
 import ./rules/scene { Actor, Scene }
-import ./rules/schedule { Schedule }
+import ./rules/schedule { Cue, Schedule }
 import ./rules/spot { Spot }
 
 with test_tabs
@@ -22,6 +23,44 @@ test "a walk stays where it is if no time is clear" {
   tab.click("2 flagged steps")
   tab.click("Find a start with no flags")
   expect tab.has_text(css(".toasts"), "No free start was found") and tab.is_disabled("Undo")
+}
+
+// Wyn lands on the ring halfway through this.
+fn onto_the_ring(from: Int, until: Int) -> Cue<Move> { walk(from, until, :stage, Spot.at(4000, 0)) }
+
+fn steps(tab: BrowserTab) -> List<Text> {
+  tab.click(role(:tab, "Steps across edges"))
+  tab.texts(css(".sheet-steps tbody tr"))
+}
+
+test "a step onto a floor that's just starting is flagged, and isn't offered as a start" {
+  tab = open_scene(solo(turning(ring: [steady(2, 40, 720)]), [onto_the_ring(3, 5)]))
+  tab.click("1 flagged step")
+  tab.click("Find a start with no flags")
+  expect tab.value("Starts at") == "0.5" and tab.is_visible("No flagged steps")
+  enter(tab, "Starts at", "1")
+  expect steps(tab) == ["0:02.0 Wyn stage → ring 1.66 m/s Over the limit"]
+  expect tab.texts(css(".inspector .danger"))
+    == ["At 0:02.0, the step onto the ring is over an edge moving at 1.66 m/s."]
+}
+
+test "a step lasts for 25 hundredths on each side of the one in which it crosses" {
+  (start, verdict) = each(
+    (1124, "1.58 m/s Over the limit"),
+    (1125, "0.00 m/s Within the limit"),
+    (75, "1.58 m/s Over the limit"),
+    (74, "0.00 m/s Within the limit"),
+  )
+  revolve = turning(ring: [Cue { ..steady(0, 10, 180), start }])
+  expect steps(open_scene(solo(revolve, [onto_the_ring(10, 12)])))
+    == ["0:11.0 Wyn stage → ring {verdict}"]
+}
+
+test "a step during a gentle start has the speed that its edge reaches before it's over" {
+  var turn = steady(0, 10, 180)
+  turn.what.ease_in = 400
+  expect steps(open_scene(solo(turning(ring: [turn]), [onto_the_ring(0, 2)])))
+    == ["0:01.0 Wyn stage → ring 0.62 m/s Over the limit"]
 }
 
 test "flags at the same moment are visited in turn" {

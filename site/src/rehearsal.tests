@@ -1,10 +1,12 @@
 // The scene that the page tests use, whose figures are easy to work out by hand.
 import json
 import test_tabs { BrowserTab, css, open_tab }
+import ./rules/revolve { Revolve }
+import ./rules/route { Move }
 import ./rules/samples { hold, steady, turning, walk }
 import ./rules/scene { Actor, Scene }
 import ./rules/scenery { Piece }
-import ./rules/schedule { Schedule }
+import ./rules/schedule { Cue, Schedule }
 import ./rules/spot { Spot }
 
 // The disk goes clockwise at 18° a second for 25 s. From 5 s to 15 s, the ring goes the other way
@@ -34,6 +36,13 @@ pub fn drill() -> Scene {
       },
     ],
   }
+}
+
+// Wyn is alone, and opens 6 m out at the front. The limit is 0.5 m/s.
+pub fn solo(revolve: Revolve, moves: [Cue<Move>]) -> Scene {
+  wyn =
+    Actor { name: "Wyn", costume: :orchid, opening: Spot.at(6000, 0), moves: Schedule.in_order(moves) }
+  Scene { title: "Solo", revolve, actors: [wyn] }
 }
 
 pub fn open_scene(scene: Scene) -> BrowserTab {
