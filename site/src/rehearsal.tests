@@ -40,8 +40,13 @@ pub fn drill() -> Scene {
 
 // Wyn is alone, and opens 6 m out at the front. The limit is 0.5 m/s.
 pub fn solo(revolve: Revolve, moves: [Cue<Move>]) -> Scene {
-  wyn =
-    Actor { name: "Wyn", costume: :orchid, opening: Spot.at(6000, 0), moves: Schedule.in_order(moves) }
+  wyn = Actor {
+    name: "Wyn",
+    costume: :orchid,
+    opening: Spot.at(6000, 0),
+    moves: Schedule.in_order(moves),
+  }
+
   Scene { title: "Solo", revolve, actors: [wyn] }
 }
 

@@ -39,10 +39,11 @@ pub fn find(route: Route, limit: Limit) -> List<Crossing> {
   // No step over an edge is missed, at any moment of the scene.
   claim misses_no_step(route, result)
 
-  // Each one really happens, and is flagged exactly when its edge is over the limit.
+  // Each one really happens, and is flagged exactly when its edge is over the limit at any moment
+  // of its half second.
   claim every crossing in result { steps_over(route, crossing.edge, crossing.tick) }
   claim every crossing in result {
-    crossing.is_flagged == is_over_limit(route.revolve, crossing.edge, crossing.tick, limit)
+    crossing.is_flagged == is_ever_over_limit(route.revolve, crossing.edge, crossing.tick, limit)
   }
 
   // Each has its true direction and speed, and is listed once, in order of time.
@@ -81,11 +82,11 @@ pub fn find_on_leg(revolve: Revolve, leg: Leg, limit: Limit) -> List<Crossing> {
   claim has_every_step(result, revolve, leg)
   claim every crossing in result { leg_steps_over(revolve, leg, crossing.edge, crossing.tick) }
   claim every crossing in result {
-    crossing.is_flagged == is_over_limit(revolve, crossing.edge, crossing.tick, limit)
+    crossing.is_flagged == is_ever_over_limit(revolve, crossing.edge, crossing.tick, limit)
   }
 
   claim every crossing in result {
-    is_speed_of(revolve, crossing.edge, crossing.tick, crossing.speed)
+    is_step_speed(revolve, crossing.edge, crossing.tick, crossing.speed)
       and crossing.is_inward
         == (leg.mark_at(crossing.tick).radius > revolve.rims.radius(crossing.edge))
   }
@@ -135,14 +136,14 @@ spec fn is_step_of(route: Route, limit: Limit, it: Crossing) -> Bool {
 
   steps_over(route, it.edge, it.tick)
     and it.is_inward == (route.spot_at(it.tick + 1).radius < route.spot_at(it.tick).radius)
-    and is_speed_of(route.revolve, it.edge, it.tick, it.speed)
-    and it.is_flagged == is_over_limit(route.revolve, it.edge, it.tick, limit)
+    and is_step_speed(route.revolve, it.edge, it.tick, it.speed)
+    and it.is_flagged == is_ever_over_limit(route.revolve, it.edge, it.tick, limit)
     and any leg in route.legs { leg.start <= it.tick < leg.end }
 }
 
 // This is what the brief says must be flagged.
 pub spec fn is_fast_step(route: Route, edge: Drive, tick: Tick, limit: Limit) -> Bool {
-  steps_over(route, edge, tick) and is_over_limit(route.revolve, edge, tick, limit)
+  steps_over(route, edge, tick) and is_ever_over_limit(route.revolve, edge, tick, limit)
 }
 
 spec fn is_in_order(crossings: [Crossing]) -> Bool {
@@ -174,7 +175,22 @@ spec fn leg_steps_over(revolve: Revolve, leg: Leg, edge: Drive, tick: Tick) -> B
     and (leg.mark_at(tick).radius <= rim) != (leg.mark_at(tick + 1).radius <= rim)
 }
 
-spec fn is_over_limit(revolve: Revolve, edge: Drive, tick: Tick, limit: Limit) -> Bool {
+// A step takes the hundredth of a second in which it crosses, and 25 more on each side.
+spec fn is_ever_over_limit(revolve: Revolve, edge: Drive, crossed: Tick, limit: Limit) -> Bool {
+  any tick in crossed - 25..=crossed + 25 { is_over_limit(revolve, edge, tick, limit) }
+}
+
+spec fn is_step_speed(revolve: Revolve, edge: Drive, crossed: Tick, speed: Int) -> Bool {
+  is_top_speed(revolve, edge, crossed - 25, crossed + 26, speed)
+}
+
+// It's the edge's fastest from `start` until `end`, rounded up to a whole centimeter a second.
+spec fn is_top_speed(revolve: Revolve, edge: Drive, start: Int, end: Int, speed: Int) -> Bool {
+  (every tick in start..end { not is_over_limit(revolve, edge, tick, speed) })
+    and any tick in start..end { is_over_limit(revolve, edge, tick, speed - 1) }
+}
+
+spec fn is_over_limit(revolve: Revolve, edge: Drive, tick: Int, limit: Int) -> Bool {
   exact_speed(revolve, edge, tick) > limit * 10 * 113 * full_circle
 }
 
@@ -185,9 +201,9 @@ spec fn is_speed_of(revolve: Revolve, edge: Drive, tick: Tick, speed: Int) -> Bo
 }
 
 // Millimeters a second, as circles a second times 2πr. It's 113 × `full_circle` times too large, so
-// that nothing is rounded.
-spec fn exact_speed(revolve: Revolve, edge: Drive, tick: Tick) -> Int {
-  if tick == last_tick { return 0 }
+// that nothing is rounded. Before the scene and after it, the floors are still.
+spec fn exact_speed(revolve: Revolve, edge: Drive, tick: Int) -> Int {
+  if not (0 <= tick < last_tick) { return 0 }
   disk = revolve.angle(:disk, tick + 1) - revolve.angle(:disk, tick)
   ring = revolve.angle(:ring, tick + 1) - revolve.angle(:ring, tick)
   (slip, radius) = match edge {
