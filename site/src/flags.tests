@@ -59,8 +59,9 @@ test "a step lasts for 25 hundredths on each side of the one in which it crosses
 test "a step during a gentle start has the speed that its edge reaches before it's over" {
   var turn = steady(0, 10, 180)
   turn.what.ease_in = 400
-  expect steps(open_scene(solo(turning(ring: [turn]), [onto_the_ring(0, 2)])))
-    == ["0:01.0 Wyn stage → ring 0.62 m/s Over the limit"]
+  tab = open_scene(solo(turning(ring: [turn]), [onto_the_ring(0, 2)]))
+  expect steps(tab) == ["0:01.0 Wyn stage → ring 0.62 m/s Over the limit"]
+  expect tab.has_text(css(".sheet-steps .note"), "A step takes about half a second")
 }
 
 test "flags at the same moment are visited in turn" {

@@ -8,7 +8,11 @@ import ./spot { full_circle }
 pub const highest_limit = 300
 pub type Limit = Int where 0 <= it <= highest_limit
 
-// The step is taken between `tick` and the next one, over the outer edge of `edge`.
+// A step begins this long before the tick in which it crosses, and goes on for as long after it.
+const half_step = second / 4
+
+// The step crosses the outer edge of `edge` between `tick` and the next one. `speed` is that edge's
+// fastest during the step.
 pub data Crossing { tick: Tick, edge: Drive, is_inward: Bool, speed: Int, is_flagged: Bool }
 
 pub fn Crossing.landing(self) -> Tick { @tick + 1 }
@@ -26,13 +30,32 @@ table outside(edge: Drive) -> Floor {
   :ring => :stage
 }
 
-// How fast the two sides of an edge slide past each other. It's rounded up, and 710/113 is a shade
-// over 2π, so an edge that's barely over a limit isn't let off.
-pub fn edge_speed(revolve: Revolve, edge: Drive, tick: Tick) -> Int {
-  claim is_speed_of(revolve, edge, tick, result)
+// How fast the two sides of an edge slide past each other, at each tick from `start` until `end`.
+// It's rounded up, and 710/113 is a shade over 2π, so an edge that's barely over a limit isn't let
+// off.
+fn edge_speeds(revolve: Revolve, edge: Drive, start: Tick, end: Tick) -> List<Int> {
+  require start <= end
+  claim result.size == end - start
+  claim every tick in start..end { is_speed_of(revolve, edge, tick, result[tick - start]) }
 
-  slip = (revolve.rate(edge.floor, tick) - revolve.rate(outside(edge), tick)).abs()
-  (slip * revolve.rims.radius(edge) * 710).ceil_div(113 * 10 * full_circle / second)
+  inner = revolve.rates(edge.floor, start, end)
+  outer = revolve.rates(outside(edge), start, end)
+  radius = revolve.rims.radius(edge)
+  List.filled_by(
+    end - start,
+    i => ((inner[i] - outer[i]).abs() * radius * 710).ceil_div(113 * 10 * full_circle / second),
+  )
+}
+
+// The edge's fastest while a step is being taken. The floors are still outside the scene, so that
+// part of a step can't be its fastest.
+fn step_speed(revolve: Revolve, edge: Drive, crossed: Tick) -> Int {
+  require crossed < last_tick
+  claim is_step_speed(revolve, edge, crossed, result)
+
+  (start, end) = (max(crossed - half_step, 0), min(crossed + 1 + half_step, last_tick))
+  edge_speeds(revolve, edge, start, end).max()
+    else panic("a step includes the tick that it crosses")
 }
 
 pub fn find(route: Route, limit: Limit) -> List<Crossing> {
@@ -100,7 +123,7 @@ pub fn find_on_leg(revolve: Revolve, leg: Leg, limit: Limit) -> List<Crossing> {
     for edge in Drive.all {
       rim = revolve.rims.radius(edge)
       if (before <= rim) == (after <= rim) { continue }
-      speed = edge_speed(revolve, edge, tick)
+      speed = step_speed(revolve, edge, tick)
       found.push(Crossing {
         tick,
         edge,

@@ -25,6 +25,19 @@ test "floors that turn together have a still edge between them" {
   expect find(route, 0).map(it => (it.speed, it.is_flagged)) == [(315, true), (0, false)]
 }
 
+test "a step's half second can reach outside its walk, and outside the scene" {
+  // She's on the disk's edge, so she crosses in the first hundredth of her walk, or in its last.
+  (near, far) = (Spot.at(3000, 0), Spot.at(4000, 0))
+  (turn, opening, move, tick) = each(
+    (steady(0, 10, 180), near, walk(10, 11, :disk, far), 1000),
+    (steady(10, 20, 180), far, walk(9, 10, :stage, near), 999),
+    (steady(0, 10, 180), near, walk(0, 1, :ring, far), 0),
+    (steady(590, 600, 180), far, walk(599, 600, :stage, near), last_tick - 1),
+  )
+  route = route_of(turning(disk: [turn]), opening, [move])
+  expect find(route, 50).map(it => (it.tick, it.speed, it.is_flagged)) == [(tick, 95, true)]
+}
+
 test "a walk that barely clips the ring steps on and off it" {
   // Its middle is 5.77 m × cos 30° from the center, which is 3 mm inside the edge.
   route = route_of(turning(), Spot.at(5770, 30), [walk(0, 2, :stage, Spot.at(5770, -30))])

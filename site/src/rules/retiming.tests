@@ -53,16 +53,16 @@ test "the search gives the nearest good half second, and the later of two that t
 }
 
 test "the search reaches a minute either way, and right up to the next move" {
-  // She lands on the ring a second after she sets off.
+  // She lands on the ring a second after she sets off, and her step lasts a quarter of a second
+  // more.
   (from, until, next_move, start) = each(
-    (0, 160, 162, Tick.of(16000)),
-    (0, 161, 300, none),
-    (0, 160, 161, none),
-    (41, 300, 300, Tick.of(4000)),
-    (40, 300, 300, none),
+    (0, 16050, 162, Tick.of(16000)),
+    (0, 16100, 300, none),
+    (0, 16050, 161, none),
+    (4150, 30050, 300, Tick.of(4000)),
+    (4100, 30050, 300, none),
   )
-  turn = steady(from, until, 3600)
-  revolve = turning(ring: [Cue { ..turn, length: turn.length + 50 }])
+  revolve = turning(ring: [Cue { ..steady(0, 1, 3600), start: from, length: until - from }])
   moves =
     Schedule.in_order([walk(100, 102, :stage, Spot.at(4000, 0)), hold(next_move, 400, :stage)])
   expect unflagged_start(Blocking(ann(Spot.at(6000, 0), moves), revolve, 50), 0) == start

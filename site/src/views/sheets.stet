@@ -113,7 +113,7 @@ view Steps() {
   live table = data_table.table(@rows, row => row.id, @columns, is_paged: false)
 
   <p class="note">
-    "An edge's speed is how fast its two sides slide past each other. The limit is {words.edge_speed(editor.limit)}."
+    "An edge's speed is how fast its two sides slide past each other. A step takes about half a second, so it's given its edge's fastest from a quarter of a second before it crosses until a quarter of a second after. The limit is {words.edge_speed(editor.limit)}."
   </p>
   <data_table.Table
     table={@table}
