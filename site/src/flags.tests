@@ -64,6 +64,24 @@ test "a step during a gentle start has the speed that its edge reaches before it
   expect tab.has_text(css(".sheet-steps .note"), "A step takes about half a second")
 }
 
+test "the search passes over a start that would make the walk too fast" {
+  revolve = turning(ring: [steady(14, 18, 360), steady(18, 26, 80)])
+  tab = open_scene(solo(revolve, [onto_the_ring(17, 21)]))
+  tab.click("1 flagged step")
+  tab.click("Find a start with no flags")
+  expect tab.value("Starts at") == "10"
+  expect tab.has_text(css(".result"), "Stroll: up to 0.50 m/s")
+}
+
+test "the search passes over a start that would make the next walk too fast" {
+  moves = [onto_the_ring(9, 11), walk(30, 31, :stage, Spot.at(4000, 90))]
+  tab = open_scene(solo(turning(ring: [steady(0, 20, 180)]), moves))
+  tab.click("1 flagged step")
+  tab.click("Find a start with no flags")
+  expect tab.value("Starts at") == "9" and tab.is_disabled("Undo")
+  expect tab.has_text(css(".toasts"), "No free start was found")
+}
+
 test "flags at the same moment are visited in turn" {
   var scene = drill()
   scene.actors.push(Actor { ..scene.actors[2], name: "Twin" })
