@@ -16,6 +16,7 @@ pub type Blocking {
 }
   claim @route.follows(@actor.opening, @actor.moves)
   claim are_steps_of(@route, @limit, @crossings)
+  claim @stretches.size == @route.legs.size
 
 pub fn Blocking.new(actor: Actor, revolve: Revolve, limit: Limit) -> Blocking {
   claim result.actor == actor and result.limit == limit and result.route.revolve == revolve

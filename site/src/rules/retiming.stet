@@ -2,7 +2,9 @@
 import ./blocking { Blocking }
 import ./changes { Timing, Work }
 import ./crossings
+import ./pace { Gait }
 import ./route { Move, Route }
+import ./scene { Actor }
 import ./schedule { Cue, Schedule, Tick, last_tick, second }
 
 const farthest_shift = 60 * second
@@ -69,8 +71,8 @@ fn clears_flags(blocking: Blocking, move: Size, start: Tick) -> Bool {
   found.count(it => it.is_flagged) <= other_flags
 }
 
-// With this start, and nothing else changed, the move has no flags, and the others have no more
-// between them than they had.
+// With this start, and nothing else changed, the move has no flags, the others have no more between
+// them than they had, and no move has become too fast.
 spec fn is_clear_from(blocking: Blocking, move: Size, start: Tick) -> Bool {
   cues = blocking.actor.moves.cues
   cue = cues.get(move) else return false
@@ -87,11 +89,24 @@ spec fn is_clear_with(
   cue: Cue<Move>,
   start: Tick,
 ) -> Bool {
-  if Route(blocking.route.revolve, blocking.actor.opening, moves) returns route
-      and crossings.find(route, blocking.limit) returns found {
-    (every it in found {
+  actor = Actor { ..blocking.actor, moves }
+  if Blocking(actor, blocking.route.revolve, blocking.limit) returns after {
+    (every it in after.crossings {
       not (it.is_flagged and start <= it.tick < start + cue.length)
-    }) and found.count(it => it.is_flagged) <= flags_outside(blocking, cue)
+    })
+      and after.crossings.count(it => it.is_flagged) <= flags_outside(blocking, cue)
+      and spoils_no_move(blocking, after)
+  }
+}
+
+// Any move that the sheet calls "Too fast" afterward, on any floor, was called that before.
+spec fn spoils_no_move(before: Blocking, after: Blocking) -> Bool {
+  every move, stretches in after.stretches {
+    every now in stretches {
+      if Gait.at(now.top_speed) == :impossible {
+        any earlier in before.stretches[move] { Gait.at(earlier.top_speed) == :impossible }
+      }
+    }
   }
 }
 
@@ -125,6 +140,7 @@ pub proof fn clears_the_move(
         changed.scene.revolve,
         changed.scene.limit,
       ) returns after {
-    every it in after.crossings { not (it.is_flagged and start <= it.tick < start + length) }
+    spoils_no_move(before, after)
+      and every it in after.crossings { not (it.is_flagged and start <= it.tick < start + length) }
   }
 }

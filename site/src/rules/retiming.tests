@@ -1,8 +1,9 @@
+import ../sheet_rows
 import ./changes { Change }
 import ./crossings { Limit }
 import ./revolve { Floor }
 import ./samples { DrawnCues, DrawnRevolve, hold, steady, turning, walk }
-import ./scene { Actor, Scene }
+import ./scene { Scene }
 import ./spot { Spot }
 
 fn ann(opening: Spot, moves: Schedule<Move>) -> Actor {
@@ -10,6 +11,13 @@ fn ann(opening: Spot, moves: Schedule<Move>) -> Actor {
 }
 
 fn blocking_of(scene: Scene) -> Blocking { Blocking(scene.actors[0], scene.revolve, scene.limit) }
+
+// The position of each move that has a row marked "Too fast" on the sheet.
+fn too_fast_moves(scene: Scene) -> List<Int> {
+  sheet_rows.walk_rows([blocking_of(scene)])
+    .filter(row => row.gait.label == "Too fast")
+    .map(row => scene.actors[0].moves.cues.count(cue => cue.end() <= row.tick))
+}
 
 // Makes the edit as a person would, and looks at what comes of it.
 fn is_good_start(scene: Scene, move: Size, start: Tick) -> Bool {
@@ -21,7 +29,9 @@ fn is_good_start(scene: Scene, move: Size, start: Tick) -> Bool {
   if changed.scene.actors[0].moves.cues != wanted { return false }
   before = blocking.flags([blocking_of(scene)])
   after = blocking.flags([blocking_of(changed.scene)])
-  after.all(it => it.move != move) and after.size <= before.count(it => it.move != move)
+  after.all(it => it.move != move)
+    and after.size <= before.count(it => it.move != move)
+    and too_fast_moves(changed.scene).all(it => too_fast_moves(scene).has(it))
 }
 
 test "the search gives the nearest good half second, and the later of two that tie" (
