@@ -2,7 +2,7 @@
 import ./blocking { Blocking }
 import ./changes { Timing, Work }
 import ./crossings
-import ./pace { Gait }
+import ./pace { Gait, Stretch }
 import ./route { Move, Route }
 import ./scene { Actor }
 import ./schedule { Cue, Schedule, Tick, last_tick, second }
@@ -10,8 +10,8 @@ import ./schedule { Cue, Schedule, Tick, last_tick, second }
 const farthest_shift = 60 * second
 const shift_step = second / 2
 
-// The nearest start that clears this move's flags, without disturbing the actor's other moves or
-// adding to theirs.
+// The nearest start that clears this move's flags, without disturbing the actor's other moves,
+// adding to their flags or making any move too fast.
 pub fn unflagged_start(blocking: Blocking, move: Size) -> Tick? {
   require move < blocking.actor.moves.cues.size
 
@@ -46,8 +46,22 @@ fn clears_flags(blocking: Blocking, move: Size, start: Tick) -> Bool {
     return false
   }
 
+  // Most starts fail on a walk that they alter, which is far quicker to check than every move.
+  for i, leg in route.legs {
+    if leg.from == leg.to or leg == blocking.route.legs[i] { continue }
+    steps = crossings.find_on_leg(route.revolve, leg, limit)
+    if becomes_too_fast(blocking.stretches[i], pace.stretches(route.revolve, leg, steps)) {
+      return false
+    }
+  }
+
+  after = Blocking(Actor { ..blocking.actor, moves: copy moves }, route.revolve, limit)
+  for i, stretches in after.stretches {
+    if becomes_too_fast(blocking.stretches[i], stretches) { return false }
+  }
+
   other_flags = blocking.flag_count() - blocking.crossings_in(move).count(it => it.is_flagged)
-  found = crossings.find(route, limit)
+  found = after.crossings
 
   // The leg has no flags by itself, so it has none as a part of the whole route.
   spec cue = blocking.actor.moves.cues[move]
@@ -69,6 +83,14 @@ fn clears_flags(blocking: Blocking, move: Size, start: Tick) -> Bool {
   }
 
   found.count(it => it.is_flagged) <= other_flags
+}
+
+fn becomes_too_fast(before: [Stretch], after: [Stretch]) -> Bool {
+  is_too_fast(after) and not is_too_fast(before)
+}
+
+fn is_too_fast(stretches: [Stretch]) -> Bool {
+  stretches.any(it => Gait.at(it.top_speed) == :impossible)
 }
 
 // With this start, and nothing else changed, the move has no flags, the others have no more between

@@ -78,6 +78,24 @@ test "the search reaches a minute either way, and right up to the next move" {
   expect unflagged_start(Blocking(ann(Spot.at(6000, 0), moves), revolve, 50), 0) == start
 }
 
+test "a move that was too fast already doesn't stand in the way of a start" {
+  // Either the flagged walk or the one after it is a dash.
+  dash = Cue { ..walk(9, 10, :stage, Spot.at(4000, 0)), length: 50 }
+  moves: List<Cue<Move>> = if each(true, false) {
+    [dash]
+  } else {
+    [walk(9, 11, :stage, Spot.at(4000, 0)), walk(30, 31, :stage, Spot.at(4000, 270))]
+  }
+
+  before = Blocking(
+    ann(Spot.at(6000, 0), Schedule.in_order(moves)),
+    turning(ring: [steady(0, 20, 180)]),
+    50,
+  )
+  expect is_too_fast(before.stretches[moves.size - 1])
+  expect unflagged_start(before, 0) == if moves.size == 1 { 2050 } else { 1950 }
+}
+
 test "a start that's found gives no other move more flags than it had" (
   drawn: DrawnRevolve,
   opening: Spot,
