@@ -1,0 +1,48 @@
+import test_tabs { BrowserTab, css, role }
+import ./rehearsal { open_scene, solo }
+import ./rules/samples { hold, steady, turning, walk }
+import ./rules/scene { Actor, Scene }
+import ./rules/schedule { Schedule }
+import ./rules/spot { Spot }
+
+with test_tabs
+
+// The disk turns 180° in the first 10 s. Hal opens near its edge, and holds for part of that time.
+fn astride(radius: Int, ring_degrees: Int = -180) -> Scene {
+  Scene {
+    title: "Astride",
+    revolve: turning(disk: [steady(0, 10, 180)], ring: [steady(0, 10, ring_degrees)]),
+    actors: [
+      Actor {
+        name: "Hal",
+        costume: :lime,
+        opening: Spot.at(radius, 0),
+        moves: Schedule.in_order([hold(2, 6, :stage)]),
+      },
+    ],
+  }
+}
+
+fn warnings(tab: BrowserTab) -> List<Text> {
+  tab.click(role(:tab, "Steps across edges"))
+  tab.texts(css(".sheet-steps .standing tbody tr"))
+}
+
+test "someone who stands and holds on a moving edge gets one warning" {
+  tab = open_scene(astride(each(3000, 2850, 3150)))
+  expect warnings(tab) == ["0:00.0 0:10.0 Hal the disk's edge 1.89 m/s"]
+  expect tab.is_visible("No flagged steps")
+}
+
+test "there's no warning farther from the edge, or if its two sides turn together" {
+  tab = open_scene(each(astride(2800), astride(3200), astride(3000, ring_degrees: 180)))
+  expect warnings(tab) == []
+}
+
+test "someone who stops just short of a moving edge is warned from when they arrive" {
+  tab = open_scene(solo(turning(ring: [steady(0, 10, 180)]), [
+    walk(2, 4, :stage, Spot.at(5100, 0)),
+  ]))
+  expect warnings(tab) == ["0:04.0 0:10.0 Wyn the ring's edge 1.58 m/s"]
+  expect tab.has_text(css(".sheet-steps"), "Nobody steps") and tab.is_visible("No flagged steps")
+}
