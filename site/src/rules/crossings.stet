@@ -208,12 +208,12 @@ spec fn is_step_speed(revolve: Revolve, edge: Drive, crossed: Tick, speed: Int) 
 }
 
 // It's the edge's fastest from `start` until `end`, rounded up to a whole centimeter a second.
-spec fn is_top_speed(revolve: Revolve, edge: Drive, start: Int, end: Int, speed: Int) -> Bool {
+pub spec fn is_top_speed(revolve: Revolve, edge: Drive, start: Int, end: Int, speed: Int) -> Bool {
   (every tick in start..end { not is_over_limit(revolve, edge, tick, speed) })
     and any tick in start..end { is_over_limit(revolve, edge, tick, speed - 1) }
 }
 
-spec fn is_over_limit(revolve: Revolve, edge: Drive, tick: Int, limit: Int) -> Bool {
+pub spec fn is_over_limit(revolve: Revolve, edge: Drive, tick: Int, limit: Int) -> Bool {
   exact_speed(revolve, edge, tick) > limit * 10 * 113 * full_circle
 }
 
