@@ -33,7 +33,7 @@ table outside(edge: Drive) -> Floor {
 // How fast the two sides of an edge slide past each other, at each tick from `start` until `end`.
 // It's rounded up, and 710/113 is a shade over 2π, so an edge that's barely over a limit isn't let
 // off.
-fn edge_speeds(revolve: Revolve, edge: Drive, start: Tick, end: Tick) -> List<Int> {
+pub fn edge_speeds(revolve: Revolve, edge: Drive, start: Tick, end: Tick) -> List<Int> {
   require start <= end
   claim result.size == end - start
   claim every tick in start..end { is_speed_of(revolve, edge, tick, result[tick - start]) }
@@ -255,7 +255,7 @@ pub proof fn names_its_floors(route: Route, limit: Limit, crossings: [Crossing])
   }
 }
 
-proof fn only_legs_cross(route: Route, tick: Tick) {
+pub proof fn only_legs_cross(route: Route, tick: Tick) {
   require tick < last_tick
 
   spec before = route.spot_at(tick).radius
