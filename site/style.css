@@ -111,6 +111,8 @@ h1 { margin: 0; font: 600 1.45rem / 1.15 var(--serif); overflow-wrap: anywhere }
 
 .sheets { grid-area: sheets; padding: 4px 14px 14px }
 .sheet > .note { margin-block: 12px 8px }
+.sheet h3 { margin: 20px 0 0; font-size: 1rem }
+.sheet > h3 + .note { margin-top: 4px }
 /* Columns take the width that their words need, so that no figure is cut off. */
 .sheet table { table-layout: auto !important; min-width: 0 !important }
 .sheet td { font-variant-numeric: tabular-nums }
@@ -144,5 +146,5 @@ h1 { margin: 0; font: 600 1.45rem / 1.15 var(--serif); overflow-wrap: anywhere }
   .sheets { padding: 0; border: 0; background: none }
   .sheet td.names { min-width: 8em; overflow-wrap: anywhere }
   .sheet h2 { margin: 20px 0 4px; break-after: avoid }
-  .sheet > .note { break-after: avoid }
+  .sheet > :is(h3, .note) { break-after: avoid }
 }

@@ -13,6 +13,7 @@ import ./rules/examples
 import ./rules/operator
 import ./rules/scene { Scene, most_actors, most_pieces }
 import ./rules/schedule { OutOfTime }
+import ./rules/standing
 
 // `draft` is how things would be if the pointer were let go now. Nothing is saved until it is.
 data Drag { pointer: Int, draft: Work }
@@ -34,6 +35,7 @@ pub live actors = @work.scene.actors
 pub live limit = @work.scene.limit
 
 pub live blockings = @actors.map(actor => Blocking(actor, @revolve, @limit))
+pub live warnings = standing.warnings(@blockings)
 pub live line_ups = doorways.find(@revolve, @scenery)
 pub live calls = operator.calls(@revolve)
 

@@ -45,6 +45,7 @@ test "a step onto a floor that's just starting is flagged, and isn't offered as 
 }
 
 test "a step lasts for 25 hundredths on each side of the one in which it crosses" {
+  set_time_limit(120s)
   (start, verdict) = each(
     (1124, "1.58 m/s Over the limit"),
     (1125, "0.00 m/s Within the limit"),

@@ -6,8 +6,10 @@ import ./rules/doorways { LineUp }
 import ./rules/operator { Call }
 import ./rules/pace { Gait, Stretch }
 import ./rules/revolve { Revolve }
+import ./rules/scene { Actor }
 import ./rules/scenery { Piece }
 import ./rules/spot { degree }
+import ./rules/standing { Warning }
 import ./rules/turn { shape_of }
 import ./words
 
@@ -42,6 +44,9 @@ pub WalkRow is Fields
 
 pub data StepRow { id: Text, tick: Int, actor: Text, step: Text, speed: Text, is_flagged: Bool }
 pub StepRow is Fields
+
+pub data WarningRow { id: Text, tick: Int, until: Text, actor: Text, edge: Text, speed: Text }
+pub WarningRow is Fields
 
 pub data DoorwayRow { id: Text, tick: Int, pair: Text, opens: Text, closes: Text, lasts: Text }
 pub DoorwayRow is Fields
@@ -154,6 +159,17 @@ spec fn row_due(blocking: Blocking, crossing: Crossing) -> Printed {
     },
     speed: "{crossing.speed / 100}.{crossing.speed / 10 % 10}{crossing.speed % 10} m/s",
     is_flagged: crossing.is_flagged,
+  }
+}
+
+pub fn warning_row(warning: Warning, actors: [Actor]) -> WarningRow {
+  WarningRow {
+    id: "{warning.actor} {warning.start}",
+    tick: warning.start,
+    until: words.clock(warning.end),
+    actor: actors[warning.actor].name,
+    edge: "the {warning.edge.name}'s edge",
+    speed: words.edge_speed(warning.speed),
   }
 }
 

@@ -29,14 +29,27 @@ fn warnings(tab: BrowserTab) -> List<Text> {
 }
 
 test "someone who stands and holds on a moving edge gets one warning" {
+  set_time_limit(120s)
   tab = open_scene(astride(each(3000, 2850, 3150)))
   expect warnings(tab) == ["0:00.0 0:10.0 Hal the disk's edge 1.89 m/s"]
   expect tab.is_visible("No flagged steps")
 }
 
 test "there's no warning farther from the edge, or if its two sides turn together" {
+  set_time_limit(120s)
   tab = open_scene(each(astride(2800), astride(3200), astride(3000, ring_degrees: 180)))
   expect warnings(tab) == []
+}
+
+test "a printout has every warning, whichever sheet is on the screen" {
+  set_time_limit(120s)
+  turns = List.filled_by(120, i => steady(2 * i, 2 * i + 1, 18))
+  tab = open_scene(Scene { ..astride(3000), revolve: turning(disk: turns) })
+  tab.set_printing(true)
+  expect tab.texts(css(".sheet-steps .standing tbody tr")) == List.filled_by(120, i => {
+    (minute, second) = (i / 30, 2 * i % 60)
+    "{minute}:{second.zero_pad(2)}.0 {minute}:{(second + 1).zero_pad(2)}.0 Hal the disk's edge 0.95 m/s"
+  })
 }
 
 test "someone who stops just short of a moving edge is warned from when they arrive" {

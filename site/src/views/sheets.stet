@@ -130,6 +130,26 @@ view Steps() {
       }
     }
   </data_table.Table>
+  if not editor.warnings.is_empty() { <Warnings/> }
+}
+
+view Warnings() {
+  live columns = [column("tick", "From")]
+    + unsorted([("until", "Until")])
+    + [column("actor", "Actor", cell_class: "names")]
+    + unsorted([("edge", "Standing at"), ("speed", "Fastest edge speed")])
+  live rows = editor.warnings.map(warning => sheet_rows.warning_row(warning, editor.actors))
+  live table = data_table.table(@rows, row => row.id, @columns, is_paged: false)
+
+  <h3 class="warning">"Standing on a moving edge"</h3>
+  <p class="note">
+    "In each of these spells, someone stands or holds 0.15 m or less from an edge that's over the limit. They aren't steps, so “Find a start” doesn't clear them."
+  </p>
+  <data_table.Table table={@table} label="The warnings about standing" class="rows standing">
+    view cell(row, field) {
+      if field == "tick" { <TimeLink tick={row.tick}/> } else { {@table.cell_text(row, field)} }
+    }
+  </data_table.Table>
 }
 
 view Doorways() {
