@@ -111,7 +111,7 @@ h1 { margin: 0; font: 600 1.45rem / 1.15 var(--serif); overflow-wrap: anywhere }
 
 .sheets { grid-area: sheets; padding: 4px 14px 14px }
 .sheet > .note { margin-block: 12px 8px }
-.sheet h3 { margin: 20px 0 0; font-size: 1rem }
+.sheet h3 { margin: 20px 0 0; font-size: 1em }
 .sheet > h3 + .note { margin-top: 4px }
 /* Columns take the width that their words need, so that no figure is cut off. */
 .sheet table { table-layout: auto !important; min-width: 0 !important }

@@ -23,6 +23,10 @@ test "the widest names leave everything in its place, on a laptop, a phone and p
   scene.title = name
   scene.scenery[0].name = name
   scene.actors[2].name = name
+
+  // She waits on the ring's edge, so that her name is among the warnings too.
+  scene.actors[2].opening.radius = 5100
+  scene.limit = 50
   tab = open_scene(scene)
   for width in [1440, 390] {
     tab.resize(width, 1000)

@@ -1,5 +1,5 @@
 import test_tabs { BrowserTab, css, role }
-import ./rehearsal { open_scene, solo }
+import ./rehearsal { enter, open_scene, solo }
 import ./rules/samples { hold, steady, turning, walk }
 import ./rules/scene { Actor, Scene }
 import ./rules/schedule { Schedule }
@@ -32,13 +32,13 @@ test "someone who stands and holds on a moving edge gets one warning" {
   set_time_limit(120s)
   tab = open_scene(astride(each(3000, 2850, 3150)))
   expect warnings(tab) == ["0:00.0 0:10.0 Hal the disk's edge 1.89 m/s"]
-  expect tab.is_visible("No flagged steps")
+  expect tab.texts(css(".counts > *")) == ["1 standing warning", "No flagged steps"]
 }
 
 test "there's no warning farther from the edge, or if its two sides turn together" {
   set_time_limit(120s)
   tab = open_scene(each(astride(2800), astride(3200), astride(3000, ring_degrees: 180)))
-  expect warnings(tab) == []
+  expect warnings(tab) == [] and tab.texts(css(".counts > *")) == ["No flagged steps"]
 }
 
 test "a printout has every warning, whichever sheet is on the screen" {
@@ -58,4 +58,51 @@ test "someone who stops just short of a moving edge is warned from when they arr
   ]))
   expect warnings(tab) == ["0:04.0 0:10.0 Wyn the ring's edge 1.58 m/s"]
   expect tab.has_text(css(".sheet-steps"), "Nobody steps") and tab.is_visible("No flagged steps")
+}
+
+// Hal and Ivy are on the disk's edge as the scene opens, and Wyn steps just onto the ring at 3.8 s.
+fn crowded() -> Scene {
+  var scene = astride(3000)
+  scene.actors.push(Actor { name: "Ivy", costume: :sky, opening: Spot.at(3100, 90) })
+  scene.actors.insert(1, solo(turning(), [walk(2, 4, :stage, Spot.at(4900, 0))]).actors[0])
+  scene
+}
+
+test "each press of the count goes to the next warning, and selects its actor" {
+  tab = open_scene(crowded())
+  expect tab.texts(css(".counts > *")) == ["3 standing warnings", "1 flagged step"]
+  for (name, clock) in [
+    ("Hal", "0:00.0"), ("Ivy", "0:00.0"), ("Wyn", "0:04.0"), ("Hal", "0:00.0"),
+  ] {
+    tab.click("3 standing warnings")
+    expect tab.value("Name") == name and tab.texts(css(".clock")) == [clock]
+  }
+}
+
+test "the warnings follow the limit, the size of the revolve and the cast" {
+  tab = open_scene(crowded())
+  for (limit, counts) in [
+    ("1.57", "3 standing warnings, 1 flagged step"),
+    ("1.58", "2 standing warnings, No flagged steps"),
+    ("1.89", "No flagged steps"),
+    ("1.88", "2 standing warnings, No flagged steps"),
+  ] {
+    enter(tab, "Edge limit", limit)
+    expect tab.texts(css(".counts > *")).join(", ") == counts
+  }
+
+  enter(tab, "Disk diameter", "6.4")
+  expect warnings(tab) == ["0:00.0 0:10.0 Ivy the disk's edge 2.02 m/s"]
+  tab.click("1 standing warning")
+  tab.click("Delete")
+  expect warnings(tab) == [] and tab.texts(css(".counts > *")) == ["No flagged steps"]
+}
+
+test "a start is found even if it leaves the actor standing on a moving edge" {
+  moves = [walk(10, 12, :stage, Spot.at(4900, 0))]
+  tab = open_scene(solo(turning(ring: [steady(11, 30, 342)]), moves))
+  tab.click("1 flagged step")
+  tab.click("Find a start with no flags")
+  expect tab.value("Starts at") == "8.5"
+  expect warnings(tab) == ["0:11.0 0:30.0 Wyn the ring's edge 1.58 m/s"]
 }

@@ -2,7 +2,8 @@
 .play { width: 6rem }
 .clock { font-size: 1.3rem; font-weight: 600; font-variant-numeric: tabular-nums }
 .cue-light { font-variant-numeric: tabular-nums }
-.flags { margin-left: auto }
+.counts { display: flex; flex-wrap: wrap; align-items: center; gap: 8px; margin-left: auto }
+button.warnings { background: #f0b34e22; color: #f5c87c }
 button.flags { background: #ff6b6122; color: #ff9d96 }
 
 /* The lights have a fixed place, so the timeline doesn't jump as they come and go. */

@@ -38,7 +38,7 @@ pub view Transport() {
       }
     </div>
     <div class="lights"><CueLights/></div>
-    <Flags/>
+    <div class="counts"><Warnings/><Flags/></div>
   </div>
 }
 
@@ -79,4 +79,27 @@ view Flags() {
       <Icon name={icons.triangle_alert}/>{@flags.size.with_noun("flagged step", "flagged steps")}
     </button>
   }
+}
+
+// Each press goes on to the next spell that someone stands on a moving edge.
+view Warnings() {
+  fn show_next() {
+    // With no actor selected, one that begins at the playhead is still to come.
+    shown = (playback.tick, if editor.selection is :actor(actor) { Int(actor) } else { -1 })
+    next = editor.warnings.first_where(it => (it.start, Int(it.actor)) > shown)
+    warning = next else (editor.warnings.first() else return)
+    playback.pause()
+    playback.seek(warning.start)
+    editor.select(:actor(warning.actor))
+  }
+
+  if editor.warnings.is_empty() { return }
+  <button
+    class="warnings small"
+    data-tip="Someone stands or holds on an edge that's over the limit"
+    on.click={show_next()}
+  >
+    <Icon name={icons.footprints}/>
+    {editor.warnings.size.with_noun("standing warning", "standing warnings")}
+  </button>
 }
