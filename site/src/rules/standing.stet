@@ -3,6 +3,7 @@ import ./blocking { Blocking }
 import ./crossings { is_over_limit, is_top_speed }
 import ./revolve { Drive }
 import ./schedule { Tick, last_tick }
+import ./turn
 
 // In millimeters. Someone who's this near an edge, on either side, may have a foot over it.
 const foot_reach = 150
@@ -78,8 +79,16 @@ fn between_walks(blocking: Blocking, actor: Size, since: Tick, until: Tick) -> L
   // The ring is too wide for anyone to be near both edges.
   edge = Drive.all.first_where(it => (radius - revolve.rims.radius(it)).abs() <= foot_reach)
     else return []
-  speeds = crossings.edge_speeds(revolve, edge, since, until)
-  prove every tick in since..until {
+
+  // Most scenes are far shorter than ten minutes, and nothing moves after the last turn.
+  stop = max(revolve.disk_turns.end(), revolve.ring_turns.end()).clamp(since, until)
+  prove every tick in stop..until { not is_at_risk(blocking, edge, tick) } by {
+    turn.rests_between_turns(revolve.disk_turns, tick, tick + 1)
+    turn.rests_between_turns(revolve.ring_turns, tick, tick + 1)
+  }
+
+  speeds = crossings.edge_speeds(revolve, edge, since, stop)
+  prove every tick in since..stop {
     is_at_risk(blocking, edge, tick) == (speeds[tick - since] > blocking.limit)
   }
 
