@@ -104,6 +104,17 @@ test "scenery that stands across an edge gets a warning" {
   expect tab.is_visible("It stands across an edge, so a turn would drag it apart.")
 }
 
+const too_narrow = "It's under 0.5 m wide, so it's too narrow to line up with another doorway."
+
+test "a doorway under 0.5 m says that it can't line up with another" {
+  tab = open_scene(drill())
+  tab.click("Edit Door")
+  enter(tab, "Width", "0.45")
+  expect tab.texts(css(".inspector .warning")) == [too_narrow]
+  enter(tab, "Width", "0.5")
+  expect tab.count(css(".inspector .warning")) == 0
+}
+
 test "a deleted actor comes back with their moves" {
   tab = open_scene(drill())
   tab.click("Edit Hal")
