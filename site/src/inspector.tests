@@ -1,5 +1,7 @@
 import test_tabs { css }
 import ./rehearsal { drill, enter, open_scene, place, seek }
+import ./rules/scenery { Kind, Piece, narrowest }
+import ./rules/spot { Spot }
 
 with test_tabs
 
@@ -113,6 +115,33 @@ test "a doorway under 0.5 m says that it can't line up with another" {
   expect tab.texts(css(".inspector .warning")) == [too_narrow]
   enter(tab, "Width", "0.5")
   expect tab.count(css(".inspector .warning")) == 0
+}
+
+test "the settings explain each doorway that passes another without lining up, and no other piece" {
+  set_time_limit(120s)
+  widths = [narrowest, 499, 500, 501, 2000]
+  var scene = drill()
+  scene.scenery = [Piece("Gate", :doorway, Spot.at(4000, 90))]
+  for width in widths {
+    scene.scenery.push(Piece {
+      name: "Door {width}",
+      kind: :doorway,
+      spot: Spot.at(2000, 270),
+      width,
+    })
+  }
+
+  for kind in Kind.all.filter(it => it != :doorway) {
+    scene.scenery.push(Piece { name: kind.label, kind, spot: Spot.at(0, 0), width: narrowest })
+  }
+
+  tab = open_scene(scene)
+  for piece in scene.scenery[1..] {
+    lines_up = tab.count(css(".window[aria-label^='Gate and {piece.name} at']")) > 0
+    tab.click("Edit {piece.name}")
+    expect tab.is_visible(too_narrow) == (piece.kind == :doorway and not lines_up)
+    tab.click("Done")
+  }
 }
 
 test "a deleted actor comes back with their moves" {
