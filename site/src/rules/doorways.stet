@@ -66,7 +66,7 @@ fn pairs(scenery: [Piece]) -> List<(Size, Size?)> {
   found
 }
 
-fn lets_the_path_through(piece: Piece) -> Bool {
+pub fn lets_the_path_through(piece: Piece) -> Bool {
   piece.kind == :doorway and piece.width >= path_width
 }
 

@@ -1,5 +1,6 @@
 // The forms for a piece of scenery and for an actor.
 import ../editor
+import ../rules/doorways
 import ../rules/scene { Actor }
 import ../rules/scenery { Piece, narrowest, widest }
 import ../rules/spot { Spot }
@@ -28,6 +29,11 @@ pub view PieceForm(piece: Piece) {
   } else {
     <p class="note beside">
       if piece.kind == :doorway { "A doorway faces out from the center." }
+    </p>
+  }
+  if piece.kind == :doorway and not doorways.lets_the_path_through(piece) {
+    <p class="note warning">
+      "It's under 0.5 m wide, so it's too narrow to line up with another doorway."
     </p>
   }
   <Opening spot={piece.spot}/>
