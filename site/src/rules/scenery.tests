@@ -1,3 +1,5 @@
+import ./revolve { largest_ring, narrowest_ring, smallest_disk }
+
 test "a piece straddles an edge if any of it is on each side" {
   rims = Rims { disk: 3000, ring: 5000 }
   wall = Piece("Wall", :wall, Spot.at(2700, 40))
@@ -43,4 +45,74 @@ test "a piece that's set square straddles just the edges that pass through it" (
     expect piece.straddles_an_edge(Rims { disk, ring: disk + 500 })
       == [disk, disk + 500].any(rim => nearest < rim * rim < farthest)
   }
+}
+
+test "a swivel can take a wall across an edge" {
+  wall = Piece("Wall", :wall, Spot.at(2500, 0))
+  rims = Rims { disk: 3000, ring: 5000 }
+  expect [40, -40, 140, 0, 10].filter(swivel => Piece { ..wall, swivel }.straddles_an_edge(rims))
+    == [40, -40, 140]
+}
+
+// Its least and greatest distances from the center, in millimeters. This lays its corners out on
+// the stage and goes round its sides, and so shares no sums with `reach`.
+fn outline_reach(piece: Piece) -> (F64, F64) {
+  depth = piece.kind.depth else panic("only a piece with corners swivels")
+  angle = F64(piece.swivel).to_radians()
+  corners = [(1, 1), (-1, 1), (-1, -1), (1, -1)].map(((side, face)) => {
+    (along, across) = (F64(side * piece.width) / 2.0, F64(face * depth) / 2.0)
+    (
+      along * angle.cos() - across * angle.sin(),
+      along * angle.sin() + across * angle.cos() + F64(piece.spot.radius),
+    )
+  })
+
+  var nearest = F64.infinity(), farthest = 0.0, covers_the_center = true
+  for i, (x, y) in corners {
+    next = corners[(i + 1) % 4]
+    (dx, dy) = (next.0 - x, next.1 - y)
+    share = (-(x * dx + y * dy) / (dx * dx + dy * dy)).clamp(0.0, 1.0)
+    nearest = min(nearest, (x + share * dx).hypot(y + share * dy))
+    farthest = max(farthest, x.hypot(y))
+    if x * dy < y * dx { covers_the_center = false }
+  }
+
+  (if covers_the_center { 0.0 } else { nearest }, farthest)
+}
+
+// At every swivel, this puts each edge on the millimeters around the piece's two extremes.
+fn compare_at_every_swivel(unswiveled: Piece) {
+  for swivel in -180..=180 {
+    piece = Piece { ..unswiveled, swivel }
+    (nearest, farthest) = outline_reach(piece)
+    for extreme in [nearest, farthest] {
+      closest = extreme.round().to_int_clamped()
+      for rim in closest - 1..=closest + 1 {
+        for (disk, ring) in [(rim, largest_ring), (smallest_disk, rim)] {
+          if disk < smallest_disk or ring > largest_ring or ring - disk < narrowest_ring {
+            continue
+          }
+
+          // An edge that's within a nanometer of an extreme only touches the piece.
+          expect piece.straddles_an_edge(Rims { disk, ring })
+            == [disk, ring].any(it => nearest + 1e-6 < F64(it) < farthest - 1e-6)
+        }
+      }
+    }
+  }
+}
+
+test "a wall or a bench straddles just the edges that pass through it, at every swivel" {
+  for kind in [Kind.wall, Kind.bench] {
+    compare_at_every_swivel(Piece("Any", kind, Spot.at(2500, 0)))
+  }
+}
+
+test "a wall or a bench of any width, in any place, straddles just those edges too" (
+  spot: Spot,
+  width: Width,
+  is_wall: Bool,
+) {
+  kind: Kind = if is_wall { :wall } else { :bench }
+  compare_at_every_swivel(Piece { name: "Any", kind, spot, width })
 }
