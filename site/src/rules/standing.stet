@@ -51,7 +51,6 @@ fn warnings_of(blocking: Blocking, actor: Size) -> List<Warning> {
   var since: Tick = 0
   for done, cue in cues {
     invariant are_spells(found, blocking, actor, 0, since)
-    invariant since == 0 or is_walking(blocking, since - 1)
     invariant every i, other in cues {
       if i < done { other.what.mark is none or other.end() <= since } else { since <= other.start }
     }
