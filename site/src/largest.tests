@@ -45,6 +45,17 @@ test "the largest scene plays, and can be edited" {
   expect tab.texts(css(".flags")) == ["160 flagged steps"]
 }
 
+test "the largest scene is warned about with the whole cast waiting on edges" {
+  set_time_limit(120s)
+
+  // Between every other pair of walks, each actor now waits for 20 s on the ring's edge.
+  var scene = largest()
+  scene.revolve.rims.ring = 6000
+  tab = open_scene(scene)
+  tab.click("80 standing warnings")
+  expect tab.value("Name") == "sky" and tab.texts(css(".clock")) == ["0:40.0"]
+}
+
 test "clicking and typing at random breaks nothing" {
   set_time_limit(120s)
   open_tab("/").run_random_steps(80)
