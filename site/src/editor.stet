@@ -100,7 +100,8 @@ pub fn begin_drag(target: Selection, event: PointerEvent) -> Bool {
   if event.button != 0 or (@drag is some(drag) and drag.pointer != event.id) { return false }
 
   // A mouse has ended a field's entry by now, but a finger only does so as it finishes a tap.
-  if event.touch and not Window.find(".inspector input:focus", "type").is_empty() { return false }
+  entry = ".inspector input:not([type=checkbox]):focus"
+  if event.touch and not Window.find(entry, "type").is_empty() { return false }
   select(target)
   @drag = Drag { pointer: event.id, draft: @settled }
   true

@@ -51,9 +51,9 @@ pub fn press(event: KeyEvent) {
 // A control that has the focus keeps the keys that work it.
 fn is_for_the_focus(event: KeyEvent) -> Bool {
   owners = match event.key {
-    " " => "button:focus"
+    " " => "button:focus, [type=checkbox]:focus"
     "ArrowLeft" | "ArrowRight" if can_scroll_sideways() => return true
-    "ArrowLeft" | "ArrowRight" => "input:focus, [role=tab]:focus, [role=menuitem]:focus"
+    "ArrowLeft" | "ArrowRight" => "input:not([type=checkbox]):focus, [role=tab]:focus, [role=menuitem]:focus"
     else => return false
   }
 

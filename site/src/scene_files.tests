@@ -42,3 +42,8 @@ test "a file with any number changed is refused, or else gives all four sheets" 
     expect rows[0] == 1 and rows[1] >= 2
   }
 }
+
+test "nobody sits or embraces in a file from before there was a box for it" {
+  ann = json.decode<Scene>(sample).actors[0]
+  expect not ann.means_contact and ann.moves.cues.all(it => not it.what.means_contact)
+}

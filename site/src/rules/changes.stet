@@ -36,6 +36,7 @@ pub type Change =
   | set_timing(Timing)
   | set_turn(Turn)
   | set_frame(Floor)
+  | set_means_contact(Bool)
 
 pub data Timing { start: Tick, length: Length }
 
@@ -103,6 +104,7 @@ pub fn Work.after(self, change: Change, now: Tick) -> Work {
     :set_timing(timing) => work.set_timing(timing)
     :set_turn(turn) => work.set_turn(turn)
     :set_frame(frame) => work.set_frame(frame)
+    :set_means_contact(is_ticked) => work.set_means_contact(is_ticked)
   }
 
   work
@@ -189,7 +191,14 @@ fn Work.set_frame(edit self, frame: Floor) {
   cue = @move() else return
   arrival = cue.what.mark.map(it => @scene.revolve.seen(it, cue.what.frame, cue.end()))
   mark = arrival.map(it => @scene.revolve.mark_under(it, frame, cue.end()))
-  @put_move(Cue { ..cue, what: Move { frame, mark } })
+  @put_move(Cue { ..cue, what: Move { ..cue.what, frame, mark } })
+}
+
+fn Work.set_means_contact(edit self, means_contact: Bool) {
+  if @selection is :actor(i) { @scene.actors[i].means_contact = means_contact }
+  if @move() is some(cue) and cue.what.mark is not none {
+    @put_move(Cue { ..cue, what: Move { ..cue.what, means_contact } })
+  }
 }
 
 fn Work.put_turn(edit self, cue: Cue<Turn>) {
@@ -245,6 +254,12 @@ spec fn moves_follow(work: Work, change: Change, changed: Work, actor: Size) -> 
     :set_frame(_) | :set_spot(_) | :drop_at(_) => landed == position
       and after.cues.get(position) is some(edited)
       and after.cues == before.cues.with_item_at(position, Cue { ..cue, what: edited.what })
+      and edited.what.means_contact == cue.what.means_contact
+    :set_means_contact(means_contact) if cue.what.mark is not none => landed == position
+      and after.cues == before.cues.with_item_at(position, Cue {
+        ..cue,
+        what: Move { ..cue.what, means_contact },
+      })
     else => after == before
   }
 }
@@ -283,6 +298,12 @@ spec fn cast_follows(work: Work, change: Change, changed: Work) -> Bool {
       and (after[i].name == actor.name or (i == chosen and change is :rename(_)))
       and (after[i].opening == actor.opening
         or (i == chosen and change is :set_spot(_) | :drop_at(_)))
+      and after[i].means_contact
+        == (if i == chosen and change is :set_means_contact(is_ticked) {
+          is_ticked
+        } else {
+          actor.means_contact
+        })
   }
 }
 

@@ -6,8 +6,9 @@ import ./spot { Spot, Vector, full_circle }
 
 // A move is a straight line at an even pace, to someone who's standing on `frame`. So one that's
 // fixed to the stage is fixed to the audience's view. It ends at a mark that goes round with that
-// floor. With no mark, the actor holds their place against it.
-pub data Move { frame: Floor, mark: Spot? = none }
+// floor. With no mark, the actor holds their place against it. A walk that
+// `means_contact` ends with the actor sitting or embracing.
+pub data Move { frame: Floor, mark: Spot? = none, means_contact: Bool = false }
 pub Move is Json
 
 // A move, once it's known where it starts. Both of its ends are marks on `frame`.

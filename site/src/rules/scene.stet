@@ -22,8 +22,16 @@ pub table Costume | color: Literal {
 pub const most_actors = 8
 pub const most_pieces = 40
 
-// `opening` is where they stand as the scene opens.
-pub data Actor { name: Name, costume: Costume, opening: Spot, moves: Schedule<Move> = Schedule() }
+// `opening` is where they stand as the scene opens, and `means_contact` says that they sit or
+// embrace there.
+pub data Actor {
+  name: Name,
+  costume: Costume,
+  opening: Spot,
+  moves: Schedule<Move> = Schedule(),
+  means_contact: Bool = false,
+}
+
 pub Actor is Json
 
 pub data Scene {

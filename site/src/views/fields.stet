@@ -99,6 +99,13 @@ pub view SpotFields(spot: Spot) {
   />
 }
 
+pub view MeansContactField(is_ticked: Bool) {
+  <label class="whole">
+    <input type="checkbox" checked={is_ticked} on.change={editor.apply(:set_means_contact(checked))}/>
+    "Sits or embraces here"
+  </label>
+}
+
 // The title of what's selected, and the buttons that delete it or let it go.
 pub view Heading(title: Str) {
   <header>

@@ -7,7 +7,7 @@ import ../rules/retiming
 import ../rules/revolve { Floor }
 import ../rules/route { Move }
 import ../words
-import ./fields { Heading, SpotFields, TimingFields }
+import ./fields { Heading, MeansContactField, SpotFields, TimingFields }
 
 pub view MoveForm(blocking: Blocking, move: Size) {
   cue = blocking.actor.moves.cues.get(move) else return
@@ -27,7 +27,10 @@ pub view MoveForm(blocking: Blocking, move: Size) {
   </div>
   <p class="note">{explanation(cue.what)}</p>
   <TimingFields timing={Timing { start: cue.start, length: cue.length }}/>
-  if cue.what.mark is some(mark) { <SpotFields spot={mark}/> }
+  if cue.what.mark is some(mark) {
+    <SpotFields spot={mark}/>
+    <MeansContactField is_ticked={cue.what.means_contact}/>
+  }
   <Demand stretches={blocking.stretches[move]}/>
   for i, crossing in blocking.crossings_in(move).filter(it => it.is_flagged) key i {
     <p class="note danger">

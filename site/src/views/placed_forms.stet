@@ -4,7 +4,7 @@ import ../rules/doorways
 import ../rules/scene { Actor }
 import ../rules/scenery { Piece, narrowest, widest }
 import ../rules/spot { Spot }
-import ./fields { Heading, NameField, NumberField, SpotFields }
+import ./fields { Heading, MeansContactField, NameField, NumberField, SpotFields }
 
 pub view PieceForm(piece: Piece) {
   <Heading title={piece.kind.label}/>
@@ -46,6 +46,7 @@ pub view ActorForm(actor: Actor) {
   <Heading title="Actor"/>
   <NameField label="Name" name={actor.name}/>
   <Opening spot={actor.opening}/>
+  <MeansContactField is_ticked={actor.means_contact}/>
   <p class="note">
     "Between moves, {actor.name} stands and rides the floor. Add a walk or a hold from their lane on the timeline."
   </p>
