@@ -1,5 +1,6 @@
 // How the floors and the scenery look from above.
 import ../drawing/paths { size }
+import ../rules/bodies { post_depth, post_width }
 import ../rules/revolve { Floor, Rims }
 import ../rules/scenery { Piece }
 import ../rules/spot { stage_radius }
@@ -56,7 +57,8 @@ pub view Outline(piece: Piece) {
       :doorway => {
         <path class="threshold" d="M{-half} 0H{half}"/>
         for side in [-1, 1] {
-          <rect x={F64(side) * (half + 7.0) - 7.0} y="-16" width="14" height="32" rx="3"/>
+          (wide, deep) = (size(post_width), size(post_depth))
+          <rect x={F64(side) * (half + wide / 2.0) - wide / 2.0} y={-deep / 2.0} width={wide} height={deep} rx="3"/>
         }
       }
       :wall | :bench => <rect x={-half} y={-depth / 2.0} width={2.0 * half} height={depth} rx="5"/>
