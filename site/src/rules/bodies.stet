@@ -50,9 +50,11 @@ pub fn notch_at(angle: Int) -> Vector { Vector { y: 1.0 }.turned(angle) }
 pub fn Body.touches(self, place: Vector, notch: Vector) -> Bool {
   x = place.x * notch.y - place.y * notch.x - @middle.x
   y = place.x * notch.x + place.y * notch.y - @middle.y
-  along = ((x * @facing.y - y * @facing.x).abs() - @spread).abs() - @half_width
+  reach = @padding + actor_radius - allowance
   across = (x * @facing.x + y * @facing.y).abs() - @half_depth
-  is_within(max(along, 0.0), max(across, 0.0), @padding + actor_radius - allowance)
+  if across >= reach { return false }
+  along = ((x * @facing.y - y * @facing.x).abs() - @spread).abs() - @half_width
+  along < reach and is_within(max(along, 0.0), max(across, 0.0), reach)
 }
 
 pub fn actors_touch(one: Vector, other: Vector) -> Bool {

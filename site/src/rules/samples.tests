@@ -1,6 +1,9 @@
 // Short ways for the tests of the rules to write a revolve and a route.
+import ./blocking { Blocking }
+import ./contacts { Contact }
 import ./revolve { Floor, Revolve, Rims }
 import ./route { Move, Route }
+import ./scene { Scene }
 import ./schedule { Cue, Schedule, second, shortest_cue }
 import ./spot { Spot }
 import ./turn { Direction, Turn }
@@ -26,6 +29,14 @@ pub fn turning(disk: [Cue<Turn>] = [], ring: [Cue<Turn>] = []) -> Revolve {
 
 pub fn route_of(revolve: Revolve, opening: Spot, moves: [Cue<Move>]) -> Route {
   Route(revolve, opening, Schedule.in_order(moves))
+}
+
+pub fn cast_of(scene: Scene) -> List<Blocking> {
+  scene.actors.map(it => Blocking(it, scene.revolve, scene.limit))
+}
+
+pub fn contacts_in(scene: Scene) -> List<Contact> {
+  contacts.find(scene.revolve, cast_of(scene), scene.scenery)
 }
 
 // Drawn cues are brief, so that they overlap those of other floors, and so that a plain model can

@@ -7,14 +7,20 @@ import ./schedule { Schedule, Tick, last_tick }
 import ./spot { Spot, Vector }
 import ./turn { Turn, angle_after, rates_between }
 
-// A value for each tick. The last one goes on to the end of the scene.
-pub data Track<T> { values: List<T> } where 1 <= values.size <= last_tick + 1
+// A vector for each tick. The last one goes on to the end of the scene. A browser is far quicker
+// with two lists of numbers than with one of records.
+pub type Track { xs: List<F64>, ys: List<F64> }
+  where 1 <= xs.size <= last_tick + 1 and ys.size == xs.size
 
-pub fn Track.last_change(self) -> Tick { @values.size - 1 }
-pub fn Track.at<T>(self, tick: Tick) -> read T { @values[min(tick, @last_change())] }
+pub fn Track.last_change(self) -> Tick { @xs.size - 1 }
+
+pub fn Track.at(self, tick: Tick) -> Vector {
+  i = min(tick, @last_change())
+  Vector { x: @xs[i], y: @ys[i] }
+}
 
 // How far clockwise each floor has gone.
-pub type Angles { pub readonly revolve: Revolve, disk: Track<Int>, ring: Track<Int> }
+pub type Angles { pub readonly revolve: Revolve, disk: List<Int>, ring: List<Int> }
   claim follows(@disk, @revolve.disk_turns) and follows(@ring, @revolve.ring_turns)
 
 pub fn Angles.new(revolve: Revolve) -> Angles {
@@ -27,42 +33,50 @@ pub fn Angles.at(self, floor: Floor, tick: Tick) -> Int {
   claim result == @revolve.angle(floor, tick)
 
   match floor {
-    :disk => @disk.at(tick)
-    :ring => @ring.at(tick)
+    :disk => @disk[min(tick, @disk.size - 1)]
+    :ring => @ring[min(tick, @ring.size - 1)]
     :stage => 0
   }
 }
 
-fn angles_of(turns: Schedule<Turn>) -> Track<Int> {
+fn angles_of(turns: Schedule<Turn>) -> List<Int> {
   claim follows(result, turns)
 
-  var values: List<Int> = [0]
-  for tick, rate in rates_between(turns, 0, turns.end()) { values.push(values[tick] + rate) }
-  Track { values }
+  var angles: List<Int> = [0]
+  for tick, rate in rates_between(turns, 0, turns.end()) { angles.push(angles[tick] + rate) }
+  angles
 }
 
-spec fn follows(angles: Track<Int>, turns: Schedule<Turn>) -> Bool {
-  every tick: Tick { angles.at(tick) == angle_after(turns, tick) }
+spec fn follows(angles: [Int], turns: Schedule<Turn>) -> Bool {
+  angles.size > 0 and every tick: Tick {
+    angles[min(tick, angles.size - 1)] == angle_after(turns, tick)
+  }
 }
 
 // Which way a floor's notch points.
-pub fn notches(angles: Angles, floor: Floor) -> Track<Vector> {
+pub fn notches(angles: Angles, floor: Floor) -> Track {
   claim every tick: Tick {
     identical(result.at(tick), bodies.notch_at(angles.revolve.angle(floor, tick)))
   }
 
   stop = max(angles.revolve.disk_turns.end(), angles.revolve.ring_turns.end())
-  Track { values: List.filled_by(stop + 1, tick => bodies.notch_at(angles.at(floor, tick))) }
+  var xs = List.filled(stop + 1, 0.0), ys = List.filled(stop + 1, 0.0)
+  for tick in 0..=stop {
+    notch = bodies.notch_at(angles.at(floor, tick))
+    (xs[tick], ys[tick]) = (notch.x, notch.y)
+  }
+
+  Track { xs, ys }
 }
 
 // Where the audience sees an actor.
-pub fn places(angles: Angles, route: Route) -> Track<Vector> {
+pub fn places(angles: Angles, route: Route) -> Track {
   require route.revolve == angles.revolve
   claim every tick: Tick { identical(result.at(tick), route.spot_at(tick).vector()) }
 
   (revolve, legs) = (route.revolve, route.legs)
   stop = max(max(revolve.disk_turns.end(), revolve.ring_turns.end()), legs.last()?.end else 0)
-  var values = List<Vector>()
+  var xs = List.filled(stop + 1, 0.0), ys = List.filled(stop + 1, 0.0)
   var begun: Size = 0
 
   // Between moves, they stand on this mark of this floor.
@@ -82,8 +96,9 @@ pub fn places(angles: Angles, route: Route) -> Track<Vector> {
       mark.turned(angles.at(floor, tick))
     }
 
-    values.push(spot.vector())
+    place = spot.vector()
+    (xs[tick], ys[tick]) = (place.x, place.y)
   }
 
-  Track { values }
+  Track { xs, ys }
 }
