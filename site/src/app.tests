@@ -70,13 +70,13 @@ test "from the seats, someone who holds is seen to walk on the spot" {
   expect tab.texts(css(".figure")) == ["Hal", "Sam", "Wyn"]
 }
 
-test "it fits a phone, and a printout has all four sheets" {
+test "it fits a phone, and a printout has all five sheets" {
   tab = open_scene(drill())
   tab.resize(390, 800)
   expect not tab.overflows_horizontally(css("html"))
   tab.set_printing(true)
   expect tab.texts(css("h2"))
-    == ["Operator cues", "Walking speeds", "Steps across edges", "Doorways"]
+    == ["Operator cues", "Walking speeds", "Steps across edges", "Doorways", "Collisions"]
 }
 
 test "the plan that rides the disk turns the other floors, and the arrows, back by the disk's angle" {

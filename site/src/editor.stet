@@ -8,6 +8,7 @@ import ./playback
 import ./rules/additions { NoRoom }
 import ./rules/blocking { Blocking }
 import ./rules/changes { Change, Selection, Work }
+import ./rules/contacts
 import ./rules/doorways
 import ./rules/examples
 import ./rules/operator
@@ -36,6 +37,7 @@ pub live limit = @work.scene.limit
 
 pub live blockings = @actors.map(actor => Blocking(actor, @revolve, @limit))
 pub live warnings = standing.warnings(@blockings)
+pub live all_contacts = contacts.find(@revolve, @blockings, @scenery)
 pub live line_ups = doorways.find(@revolve, @scenery)
 pub live calls = operator.calls(@revolve)
 

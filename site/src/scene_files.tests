@@ -1,5 +1,6 @@
 import json
 import ./rules/blocking { Blocking }
+import ./rules/contacts
 import ./rules/doorways
 import ./rules/operator
 import ./sheet_rows
@@ -21,17 +22,19 @@ const sample = """
 fn rows_from(text: Str) -> List<Int>? {
   scene = try json.try_decode<Scene>(text)
   cast = scene.actors.map(it => Blocking(it, scene.revolve, scene.limit))
+  found = contacts.find(scene.revolve, cast, scene.scenery)
   [
     operator.calls(scene.revolve).map(it => sheet_rows.cue_row(it, scene.revolve)).size,
     sheet_rows.walk_rows(cast).size,
     sheet_rows.step_rows(cast).size,
     sheet_rows.doorway_rows(doorways.find(scene.revolve, scene.scenery), scene.scenery).size,
+    sheet_rows.contact_rows(found, scene.actors, scene.scenery).size,
   ]
 }
 
-expect rows_from(sample) == some([1, 4, 2, 2])
+expect rows_from(sample) == some([1, 4, 2, 2, 0])
 
-test "a file with any number changed is refused, or else gives all four sheets" {
+test "a file with any number changed is refused, or else gives all five sheets" {
   wrong = each("-1", "0", "1", "3000", "59500", "60000", "359999999", "9223372036854775807", "1.5")
   for at in 1..sample.size {
     if sample[at - 1] != ':' or not sample[at].is_digit() { continue }

@@ -1,6 +1,7 @@
-// The rows of the four sheets, in the words that they're printed in.
+// The rows of the five sheets, in the words that they're printed in.
 import fields { Fields }
 import ./rules/blocking { Blocking }
+import ./rules/contacts { Contact }
 import ./rules/crossings { Crossing }
 import ./rules/doorways { LineUp }
 import ./rules/operator { Call }
@@ -50,6 +51,9 @@ pub WarningRow is Fields
 
 pub data DoorwayRow { id: Text, tick: Int, pair: Text, opens: Text, closes: Text, lasts: Text }
 pub DoorwayRow is Fields
+
+pub data ContactRow { id: Text, tick: Int, until: Text, actor: Text, other: Text, is_meant: Bool }
+pub ContactRow is Fields
 
 pub fn cue_row(call: Call, revolve: Revolve) -> CueRow {
   (cue, shape) = (call.cue, shape_of(call.cue))
@@ -183,6 +187,34 @@ pub fn doorway_rows(line_ups: [LineUp], scenery: [Piece]) -> List<DoorwayRow> {
       opens: words.clock(line_up.opens),
       closes: line_up.closes.map(it => words.clock(it)) else "The end",
       lasts: line_up.closes.map(it => words.seconds(it - line_up.opens)) else "They stay in line",
+    }
+  })
+}
+
+pub fn contact_rows(contacts: [Contact], actors: [Actor], scenery: [Piece]) -> List<ContactRow> {
+  // Each contact has one row, in the same order, with its own times, names and verdict.
+  claim result.size == contacts.size
+  claim every i, row in result {
+    Contact { pair, spell, is_meant } = contacts[i]
+    row.tick == spell.start
+      and row.until == (if spell.end is some(end) { words.clock(end) } else { "The end" })
+      and row.actor == actors.get(pair.actor)?.name
+      and row.other == match pair.other {
+        :actor(other) => actors.get(other)?.name
+        :piece(piece) => scenery.get(piece)?.name
+      }
+      and row.is_meant == is_meant
+  }
+
+  List.filled_by(contacts.size, i => {
+    contact = contacts[i]
+    ContactRow {
+      id: "{i}",
+      tick: contact.spell.start,
+      until: contact.spell.end.map(it => words.clock(it)) else "The end",
+      actor: actors[contact.pair.actor].name,
+      other: words.party(contact.pair.other, actors, scenery),
+      is_meant: contact.is_meant,
     }
   })
 }

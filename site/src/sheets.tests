@@ -60,6 +60,7 @@ test "an empty sheet says why" {
     ("Walking speeds", "Nobody moves yet."),
     ("Steps across edges", "Nobody steps"),
     ("Doorways", "No doorways line up."),
+    ("Collisions", "Nobody touches"),
   ] {
     tab.click(role(:tab, sheet))
     expect tab.has_text(css(".sheets"), reason)

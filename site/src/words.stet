@@ -1,8 +1,10 @@
 // How the page writes its figures.
+import ./rules/contacts { Party }
 import ./rules/doorways { LineUp }
 import ./rules/operator { Call }
 import ./rules/revolve { Floor }
 import ./rules/route { Move }
+import ./rules/scene { Actor }
 import ./rules/scenery { Piece }
 import ./rules/schedule { second }
 import ./rules/spot { degree, full_circle }
@@ -60,6 +62,13 @@ pub fn move_label(move: Move) -> Text {
 pub fn pair(line_up: LineUp, scenery: [Piece]) -> Text {
   other = line_up.other.map(it => "{scenery[it].name}") else "the audience"
   "{scenery[line_up.doorway].name} and {other}"
+}
+
+pub fn party(which: Party, actors: [Actor], scenery: [Piece]) -> Text {
+  match which {
+    :actor(i) => actors[i].name
+    :piece(i) => scenery[i].name
+  }
 }
 
 expect [0, 1234, 5996, 60000].map(clock) == ["0:00.0", "0:12.3", "1:00.0", "10:00.0"]

@@ -1,4 +1,4 @@
-// What the page hands to the operator and the cast. A printout has all four sheets.
+// What the page hands to the operator and the cast. A printout has all five sheets.
 import extra/data_table { Column, column }
 import widgets/tabs
 import ../editor
@@ -11,6 +11,7 @@ table Sheet | title: Str {
   walks     | "Walking speeds"
   steps     | "Steps across edges"
   doorways  | "Doorways"
+  contacts  | "Collisions"
 }
 
 pub view Sheets() {
@@ -35,6 +36,7 @@ pub view Sheets() {
             :walks => <Walks/>
             :steps => <Steps/>
             :doorways => <Doorways/>
+            :contacts => <Contacts/>
           }
         </div>
       }
@@ -169,6 +171,34 @@ view Doorways() {
   >
     view cell(row, field) {
       if field == "tick" { <TimeLink tick={row.tick}/> } else { {@table.cell_text(row, field)} }
+    }
+  </data_table.Table>
+}
+
+view Contacts() {
+  live columns = [column("tick", "From")]
+    + unsorted([("until", "Until")])
+    + [column("actor", "Who", cell_class: "names"), column("other", "With", cell_class: "names")]
+    + unsorted([("is_meant", "Contact")])
+  live rows = sheet_rows.contact_rows(editor.all_contacts, editor.actors, editor.scenery)
+  live table = data_table.table(@rows, row => row.id, @columns, is_paged: false)
+
+  <p class="note">
+    "An actor is a circle 0.5 m across, and is in contact with whatever they overlap by more than 5 mm. A contact with a bench or another actor is meant if it's under way where “Sits or embraces here” is ticked."
+  </p>
+  <data_table.Table
+    table={@table}
+    label="The actors' contacts"
+    class="rows"
+    empty="Nobody touches the scenery or anyone else."
+  >
+    view cell(row, field) {
+      match field {
+        "tick" => <TimeLink tick={row.tick}/>
+        "is_meant" if row.is_meant => <span class="muted">"Meant"</span>
+        "is_meant" => <span class="badge danger">"Collision"</span>
+        else => "{@table.cell_text(row, field)}"
+      }
     }
   </data_table.Table>
 }
