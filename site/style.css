@@ -105,6 +105,8 @@ h1 { margin: 0; font: 600 1.45rem / 1.15 var(--serif); overflow-wrap: anywhere }
 
 .note { margin: 0; font-size: 0.82rem; line-height: 1.35; overflow-wrap: anywhere }
 .note:not(.warning, .danger, .result) { color: var(--muted-foreground) }
+.move-collisions { max-height: 10rem; overflow-y: auto }
+.move-collisions .note { padding-block: 2px }
 .beside { align-self: end }
 .chips { display: flex; flex-wrap: wrap; gap: 4px }
 .chips button { display: block; max-width: 100%; overflow: hidden; text-overflow: ellipsis }

@@ -1,5 +1,7 @@
 import test_tabs { BrowserTab, css, role }
-import ./encounters { lamp_comes_round, side_by_side, taking_a_seat }
+import ./encounters {
+  actor, changing_places, piece, staged, lamp_comes_round, side_by_side, taking_a_seat,
+}
 import ./rehearsal { open_scene }
 import ./rules/samples { steady, turning, walk, hold }
 import ./rules/scene { Scene }
@@ -12,21 +14,31 @@ fn rows(tab: BrowserTab) -> List<Text> {
   tab.texts(css(".sheet-contacts tbody tr"))
 }
 
+fn counts(tab: BrowserTab) -> List<Text> { tab.texts(css(".counts > *")) }
+
+fn named(tab: BrowserTab, move: Str) -> List<Text> {
+  tab.press_in("Edit {move}", "enter")
+  tab.texts(css(".inspector .danger"))
+}
+
 test "ticking an opening place makes its contact meant" {
+  set_time_limit(120s)
   tab = open_scene(side_by_side(1490))
   expect rows(tab) == ["0:00.0 The end Ann Bob Collision"]
+  expect counts(tab) == ["1 collision", "No flagged steps"]
   tab.click("Edit Bob")
   tab.click("Sits or embraces here")
-  expect rows(tab) == ["0:00.0 The end Ann Bob Meant"]
+  expect rows(tab) == ["0:00.0 The end Ann Bob Meant"] and counts(tab) == ["No flagged steps"]
 }
 
 test "ticking a walk makes its contact meant, also after a reload" {
+  set_time_limit(120s)
   tab = open_scene(taking_a_seat(:bench, walk(2, 4, :stage, Spot.at(4200, 0))))
   expect rows(tab) == ["0:03.7 The end Wyn Bench Collision"]
-  tab.click("Edit Wyn's move 1")
+  expect named(tab, "Wyn's move 1") == ["Collides with Bench from 0:03.7 until the end."]
   tab.click("Sits or embraces here")
   tab.reload()
-  expect rows(tab) == ["0:03.7 The end Wyn Bench Meant"]
+  expect rows(tab) == ["0:03.7 The end Wyn Bench Meant"] and named(tab, "Wyn's move 1") == []
 }
 
 test "a printout has every contact, whichever sheet is on the screen" {
@@ -36,4 +48,44 @@ test "a printout has every contact, whichever sheet is on the screen" {
   tab.set_printing(true)
   printed = tab.texts(css(".sheet-contacts tbody tr"))
   expect printed.size == 120 and printed[119] == "7:09.3 7:09.5 Hal Lamp Collision"
+}
+
+test "two who run into each other are counted once, and both walks' settings name it" {
+  set_time_limit(120s)
+  tab = open_scene(changing_places())
+  expect rows(tab) == ["0:02.2 0:02.8 Ann Bob Collision"]
+  expect counts(tab) == ["1 collision", "No flagged steps"]
+  expect named(tab, "Ann's move 1") == ["Collides with Bob from 0:02.2 until 0:02.8."]
+  expect named(tab, "Bob's move 1") == ["Collides with Ann from 0:02.2 until 0:02.8."]
+}
+
+test "each press of the count goes to the next collision, and selects the move or else the actor" {
+  set_time_limit(120s)
+
+  // Ivy and Joe stand in the tree. Ann brushes the lamp and runs into Bob, who then hits the lamp.
+  var scene = changing_places()
+  scene.actors = staged(scene.actors + [actor("Ivy", 4400, 0), actor("Joe", 3600, 0)]).actors
+  scene.scenery = [piece(:tree, 1000, 4000, 0), piece(:lamp, 400, 2000, 80)]
+  scene.actors[0].opening.radius = 2700
+  tab = open_scene(scene)
+  for (clock, heading, lane) in [
+    ("0:00.0", "Actor", "Ivy"),
+    ("0:00.0", "Actor", "Joe"),
+    ("0:00.5", "Ann walks", "Ann"),
+    ("0:02.4", "Ann walks", "Ann"),
+    ("0:04.6", "Bob walks", "Bob"),
+    ("0:00.0", "Actor", "Ivy"),
+  ] {
+    tab.click("5 collisions")
+    expect tab.texts(css(".clock, .inspector h2")) == [clock, heading]
+    expect tab.count(css(".lane[data-name={lane}] [aria-pressed=true]")) == 1
+  }
+}
+
+test "a collision that begins as a walk ends leads to that walk" {
+  set_time_limit(120s)
+  tab = open_scene(taking_a_seat(:bench, walk(2, 4, :stage, Spot.at(4494, 0))))
+  tab.click("1 collision")
+  expect tab.texts(css(".clock, .inspector h2")) == ["0:04.0", "Wyn walks"]
+  expect tab.texts(css(".inspector .danger")) == ["Collides with Bench from 0:04.0 until the end."]
 }

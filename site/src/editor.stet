@@ -38,6 +38,7 @@ pub live limit = @work.scene.limit
 pub live blockings = @actors.map(actor => Blocking(actor, @revolve, @limit))
 pub live warnings = standing.warnings(@blockings)
 pub live all_contacts = contacts.find(@revolve, @blockings, @scenery)
+pub live collisions = @all_contacts.filter(it => not it.is_meant)
 pub live line_ups = doorways.find(@revolve, @scenery)
 pub live calls = operator.calls(@revolve)
 

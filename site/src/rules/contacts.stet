@@ -2,10 +2,10 @@
 import ./blocking { Blocking }
 import ./bodies { Body, actors_touch, notch_at }
 import ./revolve { Floor, Revolve }
-import ./route { Route }
+import ./route { Move, Route }
 import ./scene { Actor }
 import ./scenery { Piece }
-import ./schedule { Tick, last_tick }
+import ./schedule { Cue, Tick, last_tick }
 import ./tracks { Angles, Track }
 
 pub type Party = actor(Size) | piece(Size)
@@ -15,13 +15,33 @@ pub data Pair { actor: Size, other: Party }
 
 pub fn Pair.has(self, party: Party) -> Bool { party == :actor(@actor) or party == @other }
 
-// `end` is their first tick apart, or none if they never part.
-pub data Spell { start: Tick, end: Tick? }
+// Who or what this actor is paired with.
+pub fn Pair.opposite(self, actor: Size) -> Party {
+  if @actor == actor { @other } else { :actor(@actor) }
+}
 
-pub fn Spell.is_under_way(self, tick: Int) -> Bool { @start <= tick < (@end else (last_tick + 1)) }
+// `end` is their first tick apart, or none if they never part.
+pub data Spell { start: Tick, end: Tick? } where start < (end else (last_tick + 1))
+
+pub fn Spell.is_under_way(self, tick: Int) -> Bool { @start <= tick < @stop() }
+
+fn Spell.stop(self) -> Int { @end else (last_tick + 1) }
 
 // One that isn't meant is a collision.
 pub data Contact { pair: Pair, spell: Spell, is_meant: Bool }
+
+// Whether it's one of the collisions that this move's settings name.
+pub fn Contact.spoils(self, actor: Size, move: Cue<Move>) -> Bool {
+  claim result
+    == (not @is_meant
+      and (@pair.actor == actor or @pair.other == :actor(actor))
+      and any tick in move.start..=move.end() { @spell.is_under_way(tick) })
+
+  not @is_meant
+    and @pair.has(:actor(actor))
+    and @spell.start <= move.end()
+    and move.start < @spell.stop()
+}
 
 // Every contact, in order of time, then of the cast, and then with actors before scenery.
 pub fn find(revolve: Revolve, cast: [Blocking], scenery: [Piece]) -> List<Contact> {
@@ -67,7 +87,8 @@ fn Survey.pairs(self) -> List<Pair> {
 
 fn Survey.between(self, pair: Pair) -> List<Contact> {
   moments = @meant_moments(pair)
-  @spells(pair).map(spell => Contact { pair, spell, is_meant: moments.any(it => spell.is_under_way(it)) })
+  @spells(pair)
+    .map(spell => Contact { pair, spell, is_meant: moments.any(it => spell.is_under_way(it)) })
 }
 
 fn Survey.spells(self, pair: Pair) -> List<Spell> {

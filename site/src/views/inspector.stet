@@ -23,7 +23,7 @@ view Form() {
     :piece(i) => if editor.scenery.get(i) is some(piece) { <PieceForm piece={piece}/> }
     :actor(i) => if editor.actors.get(i) is some(actor) { <ActorForm actor={actor}/> }
     :move(actor, move) => if editor.blockings.get(actor) is some(blocking) {
-      <MoveForm blocking={blocking} move={move}/>
+      <MoveForm actor={actor} blocking={blocking} move={move}/>
     }
     :nothing => <SceneForm/>
   }

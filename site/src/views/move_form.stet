@@ -2,6 +2,7 @@ import widgets/toasts
 import ../editor
 import ../rules/blocking { Blocking }
 import ../rules/changes { Timing }
+import ../rules/contacts { Contact }
 import ../rules/pace { Gait, Stretch }
 import ../rules/retiming
 import ../rules/revolve { Floor }
@@ -9,9 +10,10 @@ import ../rules/route { Move }
 import ../words
 import ./fields { Heading, MeansContactField, SpotFields, TimingFields }
 
-pub view MoveForm(blocking: Blocking, move: Size) {
+pub view MoveForm(actor: Size, blocking: Blocking, move: Size) {
   cue = blocking.actor.moves.cues.get(move) else return
   verb = if cue.what.mark is none { "holds" } else { "walks" }
+  collisions = editor.collisions.filter(it => it.spoils(actor, cue))
 
   <Heading title="{blocking.actor.name} {verb}"/>
   <div class="segmented whole" role="group" aria-label="Fixed to">
@@ -37,9 +39,23 @@ pub view MoveForm(blocking: Blocking, move: Size) {
       "At {words.clock(crossing.landing())}, the step onto the {crossing.onto().name} is over an edge moving at {words.edge_speed(crossing.speed)}."
     </p>
   }
+  if not collisions.is_empty() { <Collisions actor={actor} collisions={collisions}/> }
   if blocking.crossings_in(move).any(it => it.is_flagged) {
     <button class="whole" on.click={retime(blocking, move)}>"Find a start with no flags"</button>
   }
+}
+
+// A long hold can have thousands, so they scroll.
+view Collisions(actor: Size, collisions: [Contact]) {
+  <div class="whole move-collisions">
+    for i, collision in collisions key i row_height 22 {
+      other = words.party(collision.pair.opposite(actor), editor.actors, editor.scenery)
+      until = collision.spell.end.map(it => words.clock(it)) else "the end"
+      <p class="note danger">
+        "Collides with {other} from {words.clock(collision.spell.start)} until {until}."
+      </p>
+    }
+  </div>
 }
 
 fn retime(blocking: Blocking, move: Size) {

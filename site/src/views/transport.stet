@@ -38,7 +38,7 @@ pub view Transport() {
       }
     </div>
     <div class="lights"><CueLights/></div>
-    <div class="counts"><Warnings/><Flags/></div>
+    <div class="counts"><Warnings/><Collisions/><Flags/></div>
   </div>
 }
 
@@ -79,6 +79,26 @@ view Flags() {
       <Icon name={icons.triangle_alert}/>{@flags.size.with_noun("flagged step", "flagged steps")}
     </button>
   }
+}
+
+// Each press goes on to the beginning of the next collision.
+view Collisions() {
+  fn show_next() {
+    // With no actor selected, one that begins at the playhead is still to come.
+    shown = (playback.tick, editor.selection.actor_position().map(it => Int(it)) else -1)
+    next = editor.collisions.first_where(it => (it.spell.start, Int(it.pair.actor)) > shown)
+    collision = next else (editor.collisions.first() else return)
+    (tick, actor) = (collision.spell.start, collision.pair.actor)
+    move = editor.actors[actor].moves.cues.find_where(cue => cue.start <= tick <= cue.end())
+    playback.pause()
+    playback.seek(tick)
+    editor.select(if move is some(position) { :move(actor, position) } else { :actor(actor) })
+  }
+
+  if editor.collisions.is_empty() { return }
+  <button class="collisions small" on.click={show_next()}>
+    <Icon name={icons.zap}/>{editor.collisions.size.with_noun("collision", "collisions")}
+  </button>
 }
 
 // Each press goes on to the next spell that someone stands on a moving edge.
