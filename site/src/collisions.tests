@@ -4,7 +4,7 @@ import ./encounters {
 }
 import ./rehearsal { open_scene }
 import ./rules/samples { steady, turning, walk, hold }
-import ./rules/scene { Scene }
+import ./rules/scene { Actor, Scene }
 import ./rules/spot { Spot }
 
 with test_tabs
@@ -88,4 +88,48 @@ test "a collision that begins as a walk ends leads to that walk" {
   tab.click("1 collision")
   expect tab.texts(css(".clock, .inspector h2")) == ["0:04.0", "Wyn walks"]
   expect tab.texts(css(".inspector .danger")) == ["Collides with Bench from 0:04.0 until the end."]
+}
+
+fn marks(tab: BrowserTab, name: Str) -> Text? {
+  path = css(".lane[data-name={name}] .collision-marks path")
+  if tab.count(path) == 0 { none } else { tab.attribute(path, "d") }
+}
+
+// Ann runs into Bob, and the lamp into Hal. Sam sits on the bench, and Tom stands in it.
+fn busy_stage() -> Scene {
+  lamp = lamp_comes_round()
+  others = [Actor { ..actor("Sam", 6000, 85), means_contact: true }, actor("Tom", 6000, 95)]
+  staged(
+    changing_places().actors + lamp.actors + others,
+    scenery: [piece(:bench, 1400, 6000, 90)] + lamp.scenery,
+    revolve: lamp.revolve,
+  )
+}
+
+test "each collision is marked in the lane of each actor in it, and a meant contact isn't" {
+  set_time_limit(120s)
+  tab = open_scene(busy_stage())
+  expect marks(tab, "Ann") == "M220 0H281" and marks(tab, "Bob") == "M220 0H281"
+  expect marks(tab, "Hal") == "M469 0H532M2269 0H2332"
+  expect marks(tab, "Tom") == "M0 0H4000" and marks(tab, "Sam") is none
+  expect tab.attribute(css(".lane[data-name=Tom] .collision-marks"), "viewBox") == "0 -1 4000 2"
+}
+
+test "both parties stand out on both plans while the playhead is in their collision" {
+  set_time_limit(120s)
+  tab = open_scene(busy_stage())
+  for (tick, names) in [
+    (210, "Bench Tom"),
+    (220, "Bench Ann Bob Tom"),
+    (290, "Bench Tom"),
+    (500, "Bench Lamp Hal Tom"),
+  ] {
+    tab.type("Time", "{tick}")
+    for plan in [".from-stage", ".from-disk"] {
+      lit = ["Bench", "Lamp", "Ann", "Bob", "Hal", "Sam", "Tom"].filter(
+        it => tab.count(css("{plan} .colliding[data-name={it}]")) == 1
+      )
+      expect lit.join(" ") == names
+    }
+  }
 }

@@ -4,6 +4,7 @@ import ../drawing/paths { units }
 import ../editor
 import ../playback
 import ../rules/changes { Selection }
+import ../rules/contacts { Party }
 import ../rules/revolve { Floor }
 import ../rules/spot { Vector }
 import ./plan_figures { Mark, OnFloor, PlacedPiece, Token }
@@ -15,6 +16,13 @@ const reach = 700.0
 
 // A press that strays by fewer pixels than this is only a click.
 const slack = 3.0
+
+// Everyone and everything that's in a collision at the playhead.
+live colliding = Set.of(
+  editor.collisions
+    .filter(it => it.spell.is_under_way(playback.tick))
+    .flat_map(it => [Party.actor(it.pair.actor), it.pair.other])
+)
 
 // Where the pointer was pressed in the window, and where in the picture the thing under it was.
 data Grip { pointer: Vector, place: Vector, has_moved: Bool = false }
@@ -77,6 +85,7 @@ pub view Plan(frame: Floor, label: Str) {
         piece={piece}
         camera={@camera}
         class.selected={editor.selection == :piece(i)}
+        class.colliding={@colliding.has(:piece(i))}
         on.pointerdown={grab(:piece(i), event)}
         on.pointermove={}
         on.click={editor.tap(:piece(i), event)}
@@ -93,6 +102,7 @@ pub view Plan(frame: Floor, label: Str) {
         blocking={blocking}
         camera={@camera}
         class.selected={editor.selection.actor_position() == actor}
+        class.colliding={@colliding.has(:actor(actor))}
         class.movable={is_at_opening}
         on.pointerdown={if is_at_opening { grab(:actor(actor), event) }}
         on.pointermove={}

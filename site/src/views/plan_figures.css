@@ -30,5 +30,9 @@ text {
 g.movable.selected .halo { stroke: #fff }
 g.movable.straddling .halo { fill: #ff6b6133; stroke: var(--flag) }
 
+.token .alarm { display: none }
+.token.colliding .alarm { display: inline }
+.token.colliding .alarm, g.piece.colliding .halo { fill: #ff6b6180; stroke: var(--flag); stroke-width: 10; stroke-dasharray: none }
+
 .spike { color: #fff }
 .spike path { stroke: #fff; stroke-width: 10; stroke-linecap: round }

@@ -76,6 +76,7 @@ pub view Token(blocking: Blocking, camera: Int, ...g) {
         transform="rotate({to_degrees(@velocity.spot().bearing).round()})"
       />
     }
+    <circle class="alarm" r="44"/>
     <circle r="27"/>
     <text y="-42">{blocking.actor.name}</text>
   </g>

@@ -34,6 +34,10 @@ button.name:is(:hover, [aria-pressed="true"]) { text-decoration: underline; text
 .step { position: absolute; bottom: 1px; width: 8px; height: 8px; border-radius: 50%; background: #fff; outline: 2px solid var(--panel); translate: -50%; pointer-events: none }
 .step.flagged { width: 16px; height: 16px; background: var(--flag); color: #111; font-size: 12px; font-weight: 800; line-height: 16px; text-align: center }
 
+/* The caps keep a brief collision wide enough to see. */
+.collision-marks { position: absolute; top: 1px; width: 100%; height: 6px; pointer-events: none; will-change: transform }
+.collision-marks path { stroke: var(--flag); stroke-width: 6px; stroke-linecap: round; vector-effect: non-scaling-stroke }
+
 .doorways { min-height: 34px; color: var(--lined-up) }
 .window { position: absolute; top: 5px; min-width: 5px; height: 13px; min-height: 0; padding: 0; border-radius: 4px; background: var(--lined-up) }
 .with-audience { top: 21px; height: 8px; opacity: 0.45 }

@@ -103,6 +103,7 @@ view ActorLane(actor: Size, blocking: Blocking) {
       for move in 0..blocking.stretches.size key editor.keys.at(:move(actor, move)) {
         <MoveBlock actor={actor} move={move} blocking={blocking}/>
       }
+      <CollisionMarks actor={actor}/>
       for i, crossing in blocking.crossings key i {
         <span
           class="step"
@@ -114,6 +115,16 @@ view ActorLane(actor: Size, blocking: Blocking) {
       }
     </div>
   </div>
+}
+
+// There can be thousands, so they're strokes of one path.
+view CollisionMarks(actor: Size) {
+  spells = editor.collisions.filter(it => it.pair.has(:actor(actor))).map(it => it.spell)
+  if spells.is_empty() { return }
+
+  <svg class="collision-marks" viewBox="0 -1 {editor.length} 2" preserveAspectRatio="none" aria-hidden="true">
+    <path d={spells.map(it => "M{it.start} 0H{it.end else editor.length}").join("")}/>
+  </svg>
 }
 
 view DoorwayLane() {
