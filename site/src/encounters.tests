@@ -48,3 +48,12 @@ pub fn side_by_side(bob_radius: Int) -> Scene {
 pub fn taking_a_seat(kind: Kind, move: Cue<Move>) -> Scene {
   staged([actor("Wyn", 6000, 0, [move])], scenery: [piece(kind, 1400, 4000, 0)])
 }
+
+// The ring brings a lamp to the front at 10 s, just as Wyn crosses it.
+pub fn lamp_in_the_way() -> Scene {
+  staged(
+    [actor("Wyn", 6000, 0, [walk(8, 12, :stage, Spot.at(2000, 0))])],
+    scenery: [piece(:lamp, 600, 4000, 315)],
+    revolve: turning(ring: [steady(0, 20, 90)]),
+  )
+}

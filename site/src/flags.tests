@@ -13,15 +13,16 @@ test "a flag leads to its walk, which can be moved to the nearest time that's cl
   tab.click("1 flagged step")
   expect tab.texts(css(".clock")) == ["0:13.0"] and tab.is_visible("Wyn walks")
 
-  // She reaches the disk 3 s after she sets off, and the ring stops adding to its edge at 15 s.
-  tab.click("Find a start with no flags")
-  expect tab.value("Starts at") == "12.5" and tab.is_visible("No flagged steps")
+  // She reaches the disk 3 s after she sets off, and the ring stops adding to its edge at 15 s. But
+  // setting off at 12.5 s, she would meet one of the gate's posts.
+  tab.click("Find a clear start")
+  expect tab.value("Starts at") == "13" and tab.is_visible("No flagged steps")
 }
 
 test "a walk stays where it is if no time is clear" {
   tab = open_scene(Scene { ..drill(), revolve: turning(ring: [steady(0, 100, 3600)]) })
   tab.click("2 flagged steps")
-  tab.click("Find a start with no flags")
+  tab.click("Find a clear start")
   expect tab.has_text(css(".toasts"), "No free start was found") and tab.is_disabled("Undo")
 }
 
@@ -36,7 +37,7 @@ fn steps(tab: BrowserTab) -> List<Text> {
 test "a step onto a floor that's just starting is flagged, and isn't offered as a start" {
   tab = open_scene(solo(turning(ring: [steady(2, 40, 720)]), [onto_the_ring(3, 5)]))
   tab.click("1 flagged step")
-  tab.click("Find a start with no flags")
+  tab.click("Find a clear start")
   expect tab.value("Starts at") == "0.5" and tab.is_visible("No flagged steps")
   enter(tab, "Starts at", "1")
   expect steps(tab) == ["0:02.0 Wyn stage → ring 1.66 m/s Over the limit"]
@@ -69,7 +70,7 @@ test "the search passes over a start that would make the walk too fast" {
   revolve = turning(ring: [steady(14, 18, 360), steady(18, 26, 80)])
   tab = open_scene(solo(revolve, [onto_the_ring(17, 21)]))
   tab.click("1 flagged step")
-  tab.click("Find a start with no flags")
+  tab.click("Find a clear start")
   expect tab.value("Starts at") == "10"
   expect tab.has_text(css(".result"), "Stroll: up to 0.50 m/s")
 }
@@ -78,7 +79,7 @@ test "the search passes over a start that would make the next walk too fast" {
   moves = [onto_the_ring(9, 11), walk(30, 31, :stage, Spot.at(4000, 90))]
   tab = open_scene(solo(turning(ring: [steady(0, 20, 180)]), moves))
   tab.click("1 flagged step")
-  tab.click("Find a start with no flags")
+  tab.click("Find a clear start")
   expect tab.value("Starts at") == "9" and tab.is_disabled("Undo")
   expect tab.has_text(css(".toasts"), "No free start was found")
 }

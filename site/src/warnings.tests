@@ -61,6 +61,7 @@ test "someone who stops just short of a moving edge is warned from when they arr
 }
 
 // Hal and Ivy are on the disk's edge as the scene opens, and Wyn steps just onto the ring at 3.8 s.
+// The ring carries Ivy into Hal as he holds.
 fn crowded() -> Scene {
   var scene = astride(3000)
   scene.actors.push(Actor { name: "Ivy", costume: :sky, opening: Spot.at(3100, 90) })
@@ -70,7 +71,7 @@ fn crowded() -> Scene {
 
 test "each press of the count goes to the next warning, and selects its actor" {
   tab = open_scene(crowded())
-  expect tab.texts(css(".counts > *")) == ["3 standing warnings", "1 flagged step"]
+  expect tab.texts(css(".counts > *")) == ["3 standing warnings", "1 collision", "1 flagged step"]
   for (name, clock) in [
     ("Hal", "0:00.0"), ("Ivy", "0:00.0"), ("Wyn", "0:04.0"), ("Hal", "0:00.0"),
   ] {
@@ -82,10 +83,10 @@ test "each press of the count goes to the next warning, and selects its actor" {
 test "the warnings follow the limit, the size of the revolve and the cast" {
   tab = open_scene(crowded())
   for (limit, counts) in [
-    ("1.57", "3 standing warnings, 1 flagged step"),
-    ("1.58", "2 standing warnings, No flagged steps"),
-    ("1.89", "No flagged steps"),
-    ("1.88", "2 standing warnings, No flagged steps"),
+    ("1.57", "3 standing warnings, 1 collision, 1 flagged step"),
+    ("1.58", "2 standing warnings, 1 collision, No flagged steps"),
+    ("1.89", "1 collision, No flagged steps"),
+    ("1.88", "2 standing warnings, 1 collision, No flagged steps"),
   ] {
     enter(tab, "Edge limit", limit)
     expect tab.texts(css(".counts > *")).join(", ") == counts
@@ -102,7 +103,7 @@ test "a start is found even if it leaves the actor standing on a moving edge" {
   moves = [walk(10, 12, :stage, Spot.at(4900, 0))]
   tab = open_scene(solo(turning(ring: [steady(11, 30, 342)]), moves))
   tab.click("1 flagged step")
-  tab.click("Find a start with no flags")
+  tab.click("Find a clear start")
   expect tab.value("Starts at") == "8.5"
   expect warnings(tab) == ["0:11.0 0:30.0 Wyn the ring's edge 1.58 m/s"]
 }

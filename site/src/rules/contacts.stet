@@ -54,7 +54,7 @@ pub fn find(revolve: Revolve, cast: [Blocking], scenery: [Piece]) -> List<Contac
 }
 
 // Where everyone and everything is, at every tick.
-type Survey {
+pub type Survey {
   actors: List<Actor>,
   routes: List<Route>,
   scenery: List<Piece>,
@@ -63,7 +63,7 @@ type Survey {
   places: List<Track>,
 }
 
-fn Survey.new(revolve: Revolve, cast: [Blocking], scenery: [Piece]) -> Survey {
+pub fn Survey.new(revolve: Revolve, cast: [Blocking], scenery: [Piece]) -> Survey {
   angles = Angles(revolve)
   Survey {
     actors: cast.map(it => it.actor),
@@ -75,7 +75,14 @@ fn Survey.new(revolve: Revolve, cast: [Blocking], scenery: [Piece]) -> Survey {
   }
 }
 
-fn Survey.pairs(self) -> List<Pair> {
+// Puts in an actor whose moves have changed, which saves following everyone else again.
+pub fn Survey.recast(edit self, position: Size, actor: Actor, route: Route) {
+  @actors[position] = actor
+  @routes[position] = route
+  @places[position] = tracks.places(@angles, route)
+}
+
+pub fn Survey.pairs(self) -> List<Pair> {
   var found = List<Pair>()
   for actor in 0..@actors.size {
     for later in actor + 1..@actors.size { found.push(Pair { actor, other: :actor(later) }) }
@@ -85,7 +92,7 @@ fn Survey.pairs(self) -> List<Pair> {
   found
 }
 
-fn Survey.between(self, pair: Pair) -> List<Contact> {
+pub fn Survey.between(self, pair: Pair) -> List<Contact> {
   moments = @meant_moments(pair)
   @spells(pair)
     .map(spell => Contact { pair, spell, is_meant: moments.any(it => spell.is_under_way(it)) })

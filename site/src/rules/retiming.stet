@@ -1,35 +1,70 @@
-// Looks for another time at which a flagged walk could be made.
+// Looks for another time at which to make a walk that has a flagged step or a collision.
 import ./blocking { Blocking }
 import ./changes { Timing, Work }
+import ./contacts { Contact, Pair, Survey }
 import ./crossings
 import ./pace { Gait, Stretch }
 import ./route { Move, Route }
 import ./scene { Actor }
+import ./scenery { Piece }
 import ./schedule { Cue, Schedule, Tick, last_tick, second }
 
 const farthest_shift = 60 * second
 const shift_step = second / 2
 
-// The nearest start that clears this move's flags, without disturbing the actor's other moves,
-// adding to their flags or making any move too fast.
-pub fn unflagged_start(blocking: Blocking, move: Size) -> Tick? {
-  require move < blocking.actor.moves.cues.size
+// The most collisions that a pair may be left with, and the fewest meant contacts.
+data Quota { pair: Pair, collisions: Size, meant: Size }
 
-  spec moves = blocking.actor.moves
+// The nearest start that clears this move's flags and collisions, without disturbing the actor's
+// other moves, adding to their flags or collisions, losing a meant contact or making any move too
+// fast.
+pub fn clear_start(cast: [Blocking], scenery: [Piece], actor: Size, move: Size) -> Tick? {
+  require actor < cast.size, move < cast[actor].actor.moves.cues.size
+
+  spec moves = cast[actor].actor.moves
   claim if result is some(start) {
-    moves.has_room(move, start, moves.cues[move].length) and is_clear_from(blocking, move, start)
+    moves.has_room(move, start, moves.cues[move].length) and is_clear_from(cast[actor], move, start)
   }
 
+  blocking = cast[actor]
   cues = blocking.actor.moves.cues
+  var survey = Survey(blocking.route.revolve, cast, scenery)
+  var quotas = quotas_of(survey, actor, cues[move])
   earliest = if move == 0 { 0 } else { cues[move - 1].end() }
   latest = (cues.get(move + 1)?.start else last_tick) - cues[move].length
   for shift in shift_step..=farthest_shift by shift_step {
     for start in [cues[move].start + shift, cues[move].start - shift] {
-      if earliest <= start <= latest and clears_flags(blocking, move, start) { return start }
+      if not (earliest <= start <= latest) or not clears_flags(blocking, move, start) { continue }
+      moved = Cue { ..cues[move], start }
+      var retimed = copy blocking.actor
+      _ = retimed.moves.replace(move, moved) catch _ { continue }
+      survey.recast(actor, retimed, Route(blocking.route.revolve, retimed.opening, retimed.moves))
+      missed = quotas.find_where(it => not it.is_met(survey.between(it.pair), actor, moved))
+        else return start
+
+      // What was in the way of this start is likely to be in the way of the next.
+      quotas.swap(0, missed)
     }
   }
 
   none
+}
+
+fn quotas_of(survey: Survey, actor: Size, move: Cue<Move>) -> List<Quota> {
+  survey.pairs().filter(pair => pair.has(:actor(actor))).map(pair => {
+    found = survey.between(pair)
+    Quota {
+      pair,
+      collisions: found.count(it => not it.is_meant and not it.spoils(actor, move)),
+      meant: found.count(it => it.is_meant),
+    }
+  })
+}
+
+fn Quota.is_met(self, found: [Contact], actor: Size, move: Cue<Move>) -> Bool {
+  not found.any(it => it.spoils(actor, move))
+    and found.count(it => not it.is_meant) <= @collisions
+    and found.count(it => it.is_meant) >= @meant
 }
 
 fn clears_flags(blocking: Blocking, move: Size, start: Tick) -> Bool {
@@ -141,14 +176,18 @@ pub proof fn clears_the_move(
   work: Work,
   actor: Size,
   move: Size,
-  before: Blocking,
+  cast: [Blocking],
   start: Tick,
   now: Tick,
 ) {
+  require actor < cast.size
+
+  spec before = cast[actor]
+
   require work.selection == :move(actor, move), work.scene.actors.get(actor) == before.actor
   require before.route.revolve == work.scene.revolve, before.limit == work.scene.limit
   require move < before.actor.moves.cues.size
-  require unflagged_start(before, move) == start
+  require clear_start(cast, work.scene.scenery, actor, move) == start
 
   spec cues = before.actor.moves.cues
   spec length = cues[move].length

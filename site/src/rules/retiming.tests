@@ -1,8 +1,11 @@
+import ../encounters { actor, lamp_in_the_way, piece, ticked }
 import ../sheet_rows
 import ./changes { Change }
+import ./contacts { Party }
+import ./contacts_model { DrawnScene }
 import ./crossings { Limit }
 import ./revolve { Floor }
-import ./samples { DrawnCues, DrawnRevolve, hold, steady, turning, walk }
+import ./samples { DrawnCues, DrawnRevolve, cast_of, contacts_in, hold, steady, turning, walk }
 import ./scene { Scene }
 import ./spot { Spot }
 
@@ -32,6 +35,48 @@ fn is_good_start(scene: Scene, move: Size, start: Tick) -> Bool {
   after.all(it => it.move != move)
     and after.size <= before.count(it => it.move != move)
     and too_fast_moves(changed.scene).all(it => too_fast_moves(scene).has(it))
+    and keeps_clear(scene, cues[move], changed.scene, wanted[move])
+}
+
+// For each of the first actor's contacts, who or what it's with, and how it stands to this walk.
+type Verdict = meant | in_the_walk | elsewhere
+
+fn verdicts(scene: Scene, cue: Cue<Move>) -> List<(Party, Verdict)> {
+  ticks = List.filled_by(cue.length + 1, i => cue.start + i)
+  contacts_in(scene).filter(it => it.pair.actor == 0).map(it => {
+    is_in_walk = ticks.any(tick => it.spell.start <= tick and tick < (it.spell.end else (tick + 1)))
+    verdict: Verdict = if it.is_meant {
+      :meant
+    } else if is_in_walk {
+      :in_the_walk
+    } else {
+      :elsewhere
+    }
+
+    (it.pair.other, verdict)
+  })
+}
+
+fn keeps_clear(scene: Scene, cue: Cue<Move>, changed: Scene, moved: Cue<Move>) -> Bool {
+  (before, after) = (verdicts(scene, cue), verdicts(changed, moved))
+  (before + after).all(kind => {
+    (had, has) = (before.count(it => it == kind), after.count(it => it == kind))
+    match kind.1 {
+      :meant => has >= had
+      :in_the_walk => has == 0
+      :elsewhere => has <= had
+    }
+  })
+}
+
+fn nearest_good_start(scene: Scene, move: Size) -> Tick? {
+  planned = scene.actors[0].moves.cues[move].start
+  List
+    .filled_by(241, i => planned + (i - 120) * 50)
+    .filter_map(it => Tick.of(it))
+    .filter(it => it != planned)
+    .sorted_by(it => ((it - planned).abs(), -it))
+    .first_where(it => is_good_start(scene, move, it))
 }
 
 test "the search gives the nearest good half second, and the later of two that tie" (
@@ -52,14 +97,61 @@ test "the search gives the nearest good half second, and the later of two that t
   }
 
   for move in Set.of(blocking.flags([blocking_of(scene)]).map(it => it.move)) {
-    planned = moves.cues[move].start
-    starts = List
-      .filled_by(241, i => planned + (i - 120) * 50)
-      .filter_map(it => Tick.of(it))
-      .sorted_by(it => ((it - planned).abs(), -it))
-    expect unflagged_start(blocking_of(scene), move)
-      == starts.first_where(it => is_good_start(scene, move, it))
+    expect clear_start(cast_of(scene), [], 0, move) == nearest_good_start(scene, move)
   }
+}
+
+test "it's the nearest good one among scenery and other actors too, wherever the actor is in the cast" (
+  drawn: DrawnScene,
+  sets_off: u8,
+  mark: Spot,
+  means_contact: Bool,
+) {
+  set_time_limit(120s)
+
+  // The hold keeps the search short, and with this limit few steps are flagged.
+  var scene = Scene { ..drawn.scene(), limit: 300 }
+  var cue = walk(sets_off % 8, sets_off % 8 + 4, :stage, mark)
+  cue.what.means_contact = means_contact
+  walker = actor("Ann", 2500, 0, [cue, hold(14, 15, :stage)])
+  last = Scene { ..scene, actors: scene.actors + [walker] }
+  scene.actors.insert(0, walker)
+  wanted = nearest_good_start(scene, 0)
+  expect clear_start(cast_of(scene), scene.scenery, 0, 0) == wanted
+  expect clear_start(cast_of(last), last.scenery, last.actors.size - 1, 0) == wanted
+}
+
+fn start_for(scene: Scene) -> Tick? { clear_start(cast_of(scene), scene.scenery, 0, 0) }
+
+test "a start isn't taken if someone would run into the actor while they waited for it" {
+  var scene = lamp_in_the_way()
+  expect start_for(scene) == 1000
+  passing = Cue { ..walk(0, 1, :stage, Spot.at(6000, 10)), start: 840, length: 160 }
+  scene.actors.push(actor("Bob", 6000, 350, [passing]))
+  expect start_for(scene) == 600
+}
+
+test "a start isn't taken if it would miss an embrace" {
+  var scene = lamp_in_the_way()
+  scene.actors[0].moves = Schedule.in_order([ticked(scene.actors[0].moves.cues[0])])
+  leaving = Cue { ..walk(0, 1, :stage, Spot.at(0, 0)), start: 1250, length: 150 }
+  scene.actors.push(actor("Bob", 1600, 0, [leaving]))
+  expect start_for(scene) == 600
+}
+
+test "a collision elsewhere may stay, but isn't traded for one with someone else" {
+  // Wyn's next walk ends in a table, whenever she makes the first.
+  var scene = lamp_in_the_way()
+  _ = scene.actors[0].moves.add(walk(30, 32, :stage, Spot.at(0, 0)))
+  scene.scenery.push(piece(:table, 1000, 0, 0))
+  expect contacts_in(scene).size == 2 and start_for(scene) == 1000
+
+  // Setting off at 10 s, she would no longer be hit by Cal as she stood at 12.4 s, but by Bob at 9
+  // s.
+  passing = Cue { ..walk(0, 1, :stage, Spot.at(6000, 10)), start: 840, length: 160 }
+  crossing = Cue { ..walk(0, 1, :stage, Spot.at(2000, 30)), start: 1200, length: 80 }
+  scene.actors += [actor("Bob", 6000, 350, [passing]), actor("Cal", 2000, 330, [crossing])]
+  expect contacts_in(scene).size == 3 and start_for(scene) == 600
 }
 
 test "the search reaches a minute either way, and right up to the next move" {
@@ -75,7 +167,7 @@ test "the search reaches a minute either way, and right up to the next move" {
   revolve = turning(ring: [Cue { ..steady(0, 1, 3600), start: from, length: until - from }])
   moves =
     Schedule.in_order([walk(100, 102, :stage, Spot.at(4000, 0)), hold(next_move, 400, :stage)])
-  expect unflagged_start(Blocking(ann(Spot.at(6000, 0), moves), revolve, 50), 0) == start
+  expect clear_start([Blocking(ann(Spot.at(6000, 0), moves), revolve, 50)], [], 0, 0) == start
 }
 
 test "a move that was too fast already doesn't stand in the way of a start" {
@@ -93,7 +185,7 @@ test "a move that was too fast already doesn't stand in the way of a start" {
     50,
   )
   expect is_too_fast(before.stretches[moves.size - 1])
-  expect unflagged_start(before, 0) == if moves.size == 1 { 2050 } else { 1950 }
+  expect clear_start([before], [], 0, 0) == if moves.size == 1 { 2050 } else { 1950 }
 }
 
 test "a start that's found gives no other move more flags than it had" (
@@ -104,7 +196,7 @@ test "a start that's found gives no other move more flags than it had" (
 ) {
   before = Blocking(ann(opening, moves.schedule()), drawn.revolve(), limit)
   for move, cue in before.actor.moves.cues {
-    start = unflagged_start(before, move) else continue
+    start = clear_start([before], [], 0, move) else continue
     var retimed = copy before.actor.moves
     _ = retimed.replace(move, Cue { ..cue, start })
     after = Blocking(ann(opening, retimed), drawn.revolve(), limit)

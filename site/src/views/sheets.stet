@@ -145,7 +145,7 @@ view Warnings() {
 
   <h3 class="warning">"Standing on a moving edge"</h3>
   <p class="note">
-    "In each of these spells, someone stands or holds 0.15 m or less from an edge that's over the limit. They aren't steps, so “Find a start” doesn't clear them."
+    "In each of these spells, someone stands or holds 0.15 m or less from an edge that's over the limit. They aren't steps, so “Find a clear start” doesn't clear them."
   </p>
   <data_table.Table table={@table} label="The warnings about standing" class="rows standing">
     view cell(row, field) {
