@@ -46,7 +46,7 @@ fn straight_or_curved() -> Scene {
     revolve: Revolve { disk_turns: cues([turn(0, 27, :clockwise, 400)]) },
     actors: [
       actor("Flo", :peach, Spot.at(2600, 40), [walk(3, 11, :disk, Spot.at(2600, 220))]),
-      actor("Vic", :mint, Spot.at(2600, 230), [walk(15, 23, :stage, Spot.at(2600, 275))]),
+      actor("Vic", :mint, Spot.at(2600, 245), [walk(15, 23, :stage, Spot.at(2600, 290))]),
     ],
   }
 }
