@@ -133,3 +133,11 @@ test "both parties stand out on both plans while the playhead is in their collis
     }
   }
 }
+
+test "Help explains collisions and meant contacts" {
+  tab = test_tabs.open_tab("/")
+  tab.click("Help")
+  for words in ["by more than 5 mm is a collision", "Sits or embraces here", "Find a clear start"] {
+    expect tab.has_text(css(".help"), words)
+  }
+}

@@ -19,12 +19,16 @@ pub view Help(on.close) {
         "A hold makes someone look still while the floor goes by. A walk goes to a ✕, in a line that's straight on the floor or straight to the audience."
       </li>
       <li>
-        <strong>"Clear the flags, and print. "</strong>
-        "The sheets have all that the operator and the cast need to rehearse in an ordinary room."
+        <strong>"Keep them apart. "</strong>
+        "An actor is a circle 0.5 m across. Overlapping scenery or someone else by more than 5 mm is a collision, which is shown in red but stops nobody. To sit on a bench or embrace, tick “Sits or embraces here” on the walk that ends there, or on the actor's opening place. That contact is then meant, and is only listed on the Collisions sheet."
+      </li>
+      <li>
+        <strong>"Clear the flags and collisions, and print. "</strong>
+        "Press a count to visit each one. “Find a clear start” looks for a better time for that walk. The sheets have all that the operator and the cast need to rehearse in an ordinary room."
       </li>
     </ol>
     <p class="muted">
-      "It doesn't notice people walking into things, or know what your revolve can do. Ask whoever runs it for a safe edge limit."
+      "It doesn't check scenery against scenery, or know what your revolve can do. Ask whoever runs it for a safe edge limit."
     </p>
     <shortcuts.Sheet commands={keys.commands}/>
     <footer><button on.click={on.close()}>"Close"</button></footer>
