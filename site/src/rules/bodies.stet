@@ -11,50 +11,67 @@ pub const post_depth = 320
 const actor_radius = 0.25
 const allowance = 0.005 + 1e-9
 
+// A part of a floor, with its sides square to the notch.
+pub data Bounds { low: Vector, high: Vector }
+
+inline fn Bounds.holds(self, mark: Vector) -> Bool {
+  @low.x <= mark.x <= @high.x and @low.y <= mark.y <= @high.y
+}
+
+pub fn Bounds.is_clear_of(self, other: Bounds) -> Bool {
+  @high.x < other.low.x or other.high.x < @low.x or @high.y < other.low.y or other.high.y < @low.y
+}
+
 // A piece as it lies on its floor. It's all that's within `padding` of two boxes, which are `spread`
 // to each side of its middle. So a round piece's boxes are points, and only a doorway's are apart.
+// Nobody touches it from outside `bounds`.
 pub type Body {
+  pub readonly bounds: Bounds,
   middle: Vector,
   facing: Vector,
-  spread: F64 = 0.0,
-  half_width: F64 = 0.0,
-  half_depth: F64 = 0.0,
-  padding: F64 = 0.0,
+  spread: F64,
+  half_width: F64,
+  half_depth: F64,
+  padding: F64,
 }
 
 pub fn Body.new(piece: Piece) -> Body {
-  point = Body {
-    middle: piece.spot.vector(),
-    facing: notch_at(piece.spot.bearing + piece.swivel * degree),
+  half = to_meters(piece.width) / 2.0
+  half_post = to_meters(post_width) / 2.0
+  (spread, half_width, half_depth, padding) = match piece.kind.depth {
+    _ if piece.kind == :doorway => (half + half_post, half_post, to_meters(post_depth) / 2.0, 0.0)
+    some(depth) => (0.0, half, to_meters(depth) / 2.0, 0.0)
+    none => (0.0, 0.0, 0.0, half)
   }
 
-  half_width = to_meters(piece.width) / 2.0
-  if piece.kind == :doorway {
-    return Body {
-      ..point,
-      spread: half_width + to_meters(post_width) / 2.0,
-      half_width: to_meters(post_width) / 2.0,
-      half_depth: to_meters(post_depth) / 2.0,
-    }
+  middle = piece.spot.vector()
+  facing = notch_at(piece.spot.bearing + piece.swivel * degree)
+  (wide, deep) = (spread + half_width, half_depth)
+  extent = Vector {
+    x: facing.y.abs() * wide + facing.x.abs() * deep + padding + actor_radius,
+    y: facing.x.abs() * wide + facing.y.abs() * deep + padding + actor_radius,
   }
 
-  depth = piece.kind.depth else return Body { ..point, padding: half_width }
-  Body { ..point, half_width, half_depth: to_meters(depth) / 2.0 }
+  bounds = Bounds { low: middle - extent, high: middle + extent }
+  Body { bounds, middle, facing, spread, half_width, half_depth, padding }
 }
 
 // Which way a floor's notch points, once the floor has turned by this angle.
 pub fn notch_at(angle: Int) -> Vector { Vector { y: 1.0 }.turned(angle) }
 
-// `place` is where the audience sees an actor, and `notch` is that of the piece's floor. This is
-// asked millions of times for one edit, so it has no sines and makes no vectors.
-pub fn Body.touches(self, place: Vector, notch: Vector) -> Bool {
-  x = place.x * notch.y - place.y * notch.x - @middle.x
-  y = place.x * notch.x + place.y * notch.y - @middle.y
+// Where a place is, to someone who has turned with this notch. It needs no sines.
+pub inline fn against(place: Vector, notch: Vector) -> Vector {
+  Vector { x: place.x * notch.y - place.y * notch.x, y: place.x * notch.x + place.y * notch.y }
+}
+
+// `mark` is where an actor is on the piece's floor. One edit can ask this millions of times.
+pub inline fn Body.touches(self, mark: Vector) -> Bool {
+  if not @bounds.holds(mark) { return false }
+  offset = against(mark - @middle, @facing)
+  along = (offset.x.abs() - @spread).abs() - @half_width
+  across = offset.y.abs() - @half_depth
   reach = @padding + actor_radius - allowance
-  across = (x * @facing.x + y * @facing.y).abs() - @half_depth
-  if across >= reach { return false }
-  along = ((x * @facing.y - y * @facing.x).abs() - @spread).abs() - @half_width
-  along < reach and is_within(max(along, 0.0), max(across, 0.0), reach)
+  along < reach and across < reach and is_within(max(along, 0.0), max(across, 0.0), reach)
 }
 
 pub fn actors_touch(one: Vector, other: Vector) -> Bool {

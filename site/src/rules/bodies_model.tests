@@ -1,6 +1,6 @@
 // How far an actor overlaps something, found by laying out its corners as the ticket describes
 // them. It shares no sums or sizes with bodies.stet, and must be kept apart from it.
-import ./bodies { Body, actors_touch, notch_at }
+import ./bodies { Body, actors_touch, against, notch_at }
 import ./scenery { Kind, Piece, Swivel, Width }
 import ./spot { Bearing, Spot, Vector, degree }
 
@@ -59,7 +59,7 @@ pub fn overlaps_actor(one: Spot, other: Spot) -> Bool {
 }
 
 fn touches(actor: Spot, piece: Piece, angle: Int) -> Bool {
-  Body(piece).touches(actor.vector(), notch_at(angle))
+  Body(piece).touches(against(actor.vector(), notch_at(angle)))
 }
 
 test "a piece is touched from just where the model says, all round it" (
@@ -111,8 +111,8 @@ test "a doorway's posts are 0.14 m by 0.32 m, with its width clear between them"
   body = Body(Piece("Door", :doorway, Spot.at(0, 0)))
   for (x, y, dx, dy) in [(255, 0, 1, 0), (885, 0, -1, 0), (570, 405, 0, -1)] {
     for side in [-0.001, 0.001] {
-      expect not body.touches(Vector { x: F64(x), y: F64(y) } * side, notch_at(0))
-      expect body.touches(Vector { x: F64(x + dx), y: F64(y + dy) } * side, notch_at(0))
+      expect not body.touches(Vector { x: F64(x), y: F64(y) } * side)
+      expect body.touches(Vector { x: F64(x + dx), y: F64(y + dy) } * side)
     }
   }
 }

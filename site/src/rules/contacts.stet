@@ -6,7 +6,7 @@ import ./route { Move, Route }
 import ./scene { Actor }
 import ./scenery { Piece }
 import ./schedule { Cue, Tick, last_tick }
-import ./tracks { Angles, Track }
+import ./tracks { Angles, Track, Trail }
 
 pub type Party = actor(Size) | piece(Size)
 
@@ -43,6 +43,12 @@ pub fn Contact.spoils(self, actor: Size, move: Cue<Move>) -> Bool {
     and move.start < @spell.stop()
 }
 
+// Everyone and everything that's in one of these at this tick.
+pub fn parties_at(contacts: [Contact], tick: Tick) -> Set<Party> {
+  under_way = contacts.filter(it => it.spell.is_under_way(tick))
+  Set.of(under_way.flat_map(it => [Party.actor(it.pair.actor), it.pair.other]))
+}
+
 // Every contact, in order of time, then of the cast, and then with actors before scenery.
 pub fn find(revolve: Revolve, cast: [Blocking], scenery: [Piece]) -> List<Contact> {
   require every blocking in cast { blocking.route.revolve == revolve }
@@ -60,26 +66,33 @@ pub type Survey {
   scenery: List<Piece>,
   angles: Angles,
   notches: List<Track>,
-  places: List<Track>,
+  trails: List<List<Trail>>,
 }
 
 pub fn Survey.new(revolve: Revolve, cast: [Blocking], scenery: [Piece]) -> Survey {
   angles = Angles(revolve)
+  notches = Floor.all.map(floor => tracks.notches(angles, floor))
   Survey {
     actors: cast.map(it => it.actor),
     routes: cast.map(it => it.route),
     scenery,
-    notches: Floor.all.map(floor => tracks.notches(angles, floor)),
-    places: cast.map(it => tracks.places(angles, it.route)),
+    trails: cast.map(it => trails_of(it.route, angles, notches)),
     angles,
+    notches,
   }
+}
+
+// There's one for each floor.
+fn trails_of(route: Route, angles: Angles, notches: [Track]) -> List<Trail> {
+  places = tracks.places(angles, route)
+  notches.map(notch => Trail(places, notch))
 }
 
 // Puts in an actor whose moves have changed, which saves following everyone else again.
 pub fn Survey.recast(edit self, position: Size, actor: Actor, route: Route) {
   @actors[position] = actor
   @routes[position] = route
-  @places[position] = tracks.places(@angles, route)
+  @trails[position] = trails_of(route, @angles, @notches)
 }
 
 pub fn Survey.pairs(self) -> List<Pair> {
@@ -99,35 +112,38 @@ pub fn Survey.between(self, pair: Pair) -> List<Contact> {
 }
 
 fn Survey.spells(self, pair: Pair) -> List<Spell> {
-  places = @places[pair.actor]
   match pair.other {
     :actor(i) => {
-      others = @places[i]
+      places = @trails[pair.actor][Int(Floor.stage)].marks
+      others = @trails[i][Int(Floor.stage)].marks
       last = max(places.last_change(), others.last_change())
-      spells(last, tick => actors_touch(places.at(tick), others.at(tick)))
+      spells(last, tick => actors_touch(places.at(tick), others.at(tick)), tick => tick + 1)
     }
     :piece(i) => {
       body = Body(@scenery[i])
-      notches = @notches[Int(@angles.revolve.rims.floor_at(@scenery[i].spot.radius))]
-      last = max(places.last_change(), notches.last_change())
-      spells(last, tick => body.touches(places.at(tick), notches.at(tick)))
+      floor = @angles.revolve.rims.floor_at(@scenery[i].spot.radius)
+      trail = @trails[pair.actor][Int(floor)]
+      spells(
+        trail.marks.last_change(),
+        tick => body.touches(trail.marks.at(tick)),
+        tick => trail.next_chance(body.bounds, tick),
+      )
     }
   }
 }
 
-fn spells(last: Tick, is_touching: fn(Tick) -> Bool) -> List<Spell> {
+// Nothing changes after `last`. From a tick that's apart, they stay so until `next_chance`.
+fn spells(last: Tick, is_touching: fn(Tick) -> Bool, next_chance: fn(Tick) -> Int) -> List<Spell> {
   var found = List<Spell>()
-  var since: Tick? = none
-  for tick in 0..=last {
-    if is_touching(tick) {
-      if since is none { since = tick }
-    } else if since is some(start) {
-      found.push(Spell { start, end: tick })
-      since = none
-    }
+  var tick = 0
+  while tick <= last {
+    while tick <= last and not is_touching(tick) { tick = next_chance(tick) }
+    if tick > last { break }
+    start = tick
+    while tick <= last and is_touching(tick) { tick += 1 }
+    found.push(Spell { start, end: if tick > last { none } else { tick } })
   }
 
-  if since is some(start) { found.push(Spell { start, end: none }) }
   found
 }
 

@@ -1,6 +1,6 @@
 // Where the floors and the actors are at every tick. Asking for one tick looks through every cue,
 // so these go through the scene once instead, and stop when the last cue has ended.
-import ./bodies
+import ./bodies { Bounds, against }
 import ./revolve { Floor, Revolve }
 import ./route { Leg, Route }
 import ./schedule { Schedule, Tick, last_tick }
@@ -14,9 +14,52 @@ pub type Track { xs: List<F64>, ys: List<F64> }
 
 pub fn Track.last_change(self) -> Tick { @xs.size - 1 }
 
-pub fn Track.at(self, tick: Tick) -> Vector {
-  i = min(tick, @last_change())
+pub inline fn Track.at(self, tick: Tick) -> Vector {
+  i = min(tick, @xs.size - 1)
   Vector { x: @xs[i], y: @ys[i] }
+}
+
+// The ticks in each run.
+const run_length = 32
+
+// An actor's track over one floor, and the bounds of each run of it. Most runs are nowhere near a
+// given piece, so their ticks needn't be looked at one by one.
+pub type Trail { pub readonly marks: Track, runs: List<Bounds> }
+
+pub fn Trail.new(places: Track, notches: Track) -> Trail {
+  claim every tick: Tick { identical(result.marks.at(tick), against(places.at(tick), notches.at(tick))) }
+
+  ticks = max(places.last_change(), notches.last_change()) + 1
+  var xs = List.filled(ticks, 0.0), ys = List.filled(ticks, 0.0)
+  for tick in 0..ticks {
+    mark = against(places.at(tick), notches.at(tick))
+    (xs[tick], ys[tick]) = (mark.x, mark.y)
+  }
+
+  runs = List.filled_by(ticks.ceil_div(run_length), run => {
+    (start, end) = (run * run_length, min((run + 1) * run_length, ticks))
+    (left, right) = extremes(xs[start..end])
+    (top, bottom) = extremes(ys[start..end])
+    Bounds { low: Vector { x: left, y: top }, high: Vector { x: right, y: bottom } }
+  })
+
+  Trail { marks: Track { xs, ys }, runs }
+}
+
+// The next tick at which they might be within these bounds.
+pub inline fn Trail.next_chance(self, bounds: Bounds, tick: Tick) -> Int {
+  is_clear = tick % run_length == 0 and @runs[tick / run_length].is_clear_of(bounds)
+  if is_clear { tick + run_length } else { tick + 1 }
+}
+
+fn extremes(numbers: [F64]) -> (F64, F64) {
+  var least = F64.infinity(), most = -F64.infinity()
+  for number in numbers {
+    if number < least { least = number }
+    if number > most { most = number }
+  }
+
+  (least, most)
 }
 
 // How far clockwise each floor has gone.

@@ -4,7 +4,7 @@ import ../drawing/paths { units }
 import ../editor
 import ../playback
 import ../rules/changes { Selection }
-import ../rules/contacts { Party }
+import ../rules/contacts
 import ../rules/revolve { Floor }
 import ../rules/spot { Vector }
 import ./plan_figures { Mark, OnFloor, PlacedPiece, Token }
@@ -17,12 +17,7 @@ const reach = 700.0
 // A press that strays by fewer pixels than this is only a click.
 const slack = 3.0
 
-// Everyone and everything that's in a collision at the playhead.
-live colliding = Set.of(
-  editor.collisions
-    .filter(it => it.spell.is_under_way(playback.tick))
-    .flat_map(it => [Party.actor(it.pair.actor), it.pair.other])
-)
+live colliding = contacts.parties_at(editor.collisions, playback.tick)
 
 // Where the pointer was pressed in the window, and where in the picture the thing under it was.
 data Grip { pointer: Vector, place: Vector, has_moved: Bool = false }

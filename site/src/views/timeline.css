@@ -35,7 +35,7 @@ button.name:is(:hover, [aria-pressed="true"]) { text-decoration: underline; text
 .step.flagged { width: 16px; height: 16px; background: var(--flag); color: #111; font-size: 12px; font-weight: 800; line-height: 16px; text-align: center }
 
 /* The caps keep a brief collision wide enough to see. */
-.collision-marks { position: absolute; top: 1px; width: 100%; height: 6px; pointer-events: none; will-change: transform }
+.collision-marks { position: absolute; top: 1px; width: 100%; height: 6px; pointer-events: none }
 .collision-marks path { stroke: var(--flag); stroke-width: 6px; stroke-linecap: round; vector-effect: non-scaling-stroke }
 
 .doorways { min-height: 34px; color: var(--lined-up) }

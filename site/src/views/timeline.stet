@@ -3,6 +3,7 @@ import icons { Icon }
 import ../editor
 import ../playback
 import ../rules/blocking { Blocking }
+import ../rules/contacts { Spell }
 import ../rules/pace
 import ../rules/revolve { Drive }
 import ../rules/schedule { second, tenth }
@@ -117,15 +118,40 @@ view ActorLane(actor: Size, blocking: Blocking) {
   </div>
 }
 
-// There can be thousands, so they're strokes of one path.
 view CollisionMarks(actor: Size) {
   spells = editor.collisions.filter(it => it.pair.has(:actor(actor))).map(it => it.spell)
+
   if spells.is_empty() { return }
 
-  <svg class="collision-marks" viewBox="0 -1 {editor.length} 2" preserveAspectRatio="none" aria-hidden="true">
-    <path d={spells.map(it => "M{it.start} 0H{it.end else editor.length}").join("")}/>
+  <svg
+    class="collision-marks"
+    viewBox="0 -1 {editor.length} 2"
+    preserveAspectRatio="none"
+    aria-hidden="true"
+  >
+    <path d={strokes(spells, editor.length)}/>
   </svg>
 }
+
+// There can be thousands, so those that are too close to tell apart share a stroke.
+fn strokes(spells: [Spell], length: Int) -> Text {
+  var spans = List<(Int, Int)>()
+  for spell in spells {
+    end = spell.end else length
+    if edit spans.last() is some(span) and spell.start <= span.1 + length / 500 {
+      span.1 = max(span.1, end)
+    } else {
+      spans.push((spell.start, end))
+    }
+  }
+
+  spans.map(((start, end)) => "M{start} 0H{end}").join("")
+}
+
+expect strokes(
+  [(0, 90), (10, 20), (96, 100), (107, 110)].map(((start, end)) => Spell { start, end }),
+  3000,
+) == "M0 0H100M107 0H110"
 
 view DoorwayLane() {
   <div class="lane doorways">
