@@ -27,11 +27,17 @@ pub fn ticked(take cue: Cue<Move>) -> Cue<Move> {
 
 // The ring brings a lamp round to the front twice, at 5 s and at 23 s.
 pub fn lamp_comes_round(moves: [Cue<Move>] = [hold(0, 36, :stage)]) -> Scene {
-  staged([actor("Hal", 4000, 0, moves)], scenery: [piece(:lamp, 400, 4000, 260)], revolve: turning(ring: [steady(0, 36, 720)]))
+  staged(
+    [actor("Hal", 4000, 0, moves)],
+    scenery: [piece(:lamp, 400, 4000, 260)],
+    revolve: turning(ring: [steady(0, 36, 720)]),
+  )
 }
 
 pub fn walk_through(kind: Kind, width: Width) -> Scene {
-  staged([actor("Wyn", 2800, 0, [walk(0, 2, :stage, Spot.at(800, 0))])], scenery: [piece(kind, width, 1800, 0)])
+  staged([actor("Wyn", 2800, 0, [walk(0, 2, :stage, Spot.at(800, 0))])], scenery: [
+    piece(kind, width, 1800, 0),
+  ])
 }
 
 pub fn changing_places() -> Scene {

@@ -53,7 +53,8 @@ fn is_for_the_focus(event: KeyEvent) -> Bool {
   owners = match event.key {
     " " => "button:focus, [type=checkbox]:focus"
     "ArrowLeft" | "ArrowRight" if can_scroll_sideways() => return true
-    "ArrowLeft" | "ArrowRight" => "input:not([type=checkbox]):focus, [role=tab]:focus, [role=menuitem]:focus"
+    "ArrowLeft" | "ArrowRight" =>
+      "input:not([type=checkbox]):focus, [role=tab]:focus, [role=menuitem]:focus"
     else => return false
   }
 

@@ -1,7 +1,7 @@
 import test_tabs { css, open_tab, wait }
 import ./rehearsal { enter, open_scene }
 import ./rules/revolve { Floor }
-import ./rules/samples { steady, turning, walk }
+import ./rules/samples { hold, steady, turning, walk }
 import ./rules/scene { Actor, Costume, Scene, most_pieces }
 import ./rules/scenery { Kind, Piece }
 import ./rules/schedule { Schedule }
@@ -54,6 +54,29 @@ test "the largest scene is warned about with the whole cast waiting on edges" {
   tab = open_scene(scene)
   tab.click("80 standing warnings")
   expect tab.value("Name") == "sky" and tab.texts(css(".clock")) == ["0:40.0"]
+}
+
+// The ring takes 40 lamps past each of the 8 actors, 35 times.
+fn gauntlet() -> Scene {
+  var scene = largest()
+  scene.revolve.ring_turns =
+    Schedule.in_order(List.filled_by(20, i => steady(30 * i, 30 * i + 30, 630)))
+  scene.scenery = List.filled_by(most_pieces, i => Piece("Lamp {i}", :lamp, Spot.at(4000, 9 * i)))
+  for i in 0..scene.actors.size {
+    scene.actors[i].opening = Spot.at(4400, 45 * i + 4)
+    scene.actors[i].moves = Schedule.in_order([hold(0, 600, :stage)])
+  }
+
+  scene
+}
+
+test "the largest scene lists thousands of collisions, and prints them all" {
+  set_time_limit(300s)
+  tab = open_scene(gauntlet())
+  tab.click("11,200 collisions")
+  expect tab.is_visible("sky holds") and 0 < tab.count(css(".inspector .danger")) < 1400
+  tab.set_printing(true)
+  expect tab.count(css(".sheet-contacts .badge")) == 11200
 }
 
 test "clicking and typing at random breaks nothing" {

@@ -22,9 +22,9 @@ pub fn Bounds.is_clear_of(self, other: Bounds) -> Bool {
   @high.x < other.low.x or other.high.x < @low.x or @high.y < other.low.y or other.high.y < @low.y
 }
 
-// A piece as it lies on its floor. It's all that's within `padding` of two boxes, which are `spread`
-// to each side of its middle. So a round piece's boxes are points, and only a doorway's are apart.
-// Nobody touches it from outside `bounds`.
+// A piece as it lies on its floor. It's all that's within `padding` of two boxes, which are
+// `spread` to each side of its middle. So a round piece's boxes are points, and only a doorway's
+// are apart. Nobody touches it from outside `bounds`.
 pub type Body {
   pub readonly bounds: Bounds,
   middle: Vector,

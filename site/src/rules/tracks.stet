@@ -27,7 +27,9 @@ const run_length = 32
 pub type Trail { pub readonly marks: Track, runs: List<Bounds> }
 
 pub fn Trail.new(places: Track, notches: Track) -> Trail {
-  claim every tick: Tick { identical(result.marks.at(tick), against(places.at(tick), notches.at(tick))) }
+  claim every tick: Tick {
+    identical(result.marks.at(tick), against(places.at(tick), notches.at(tick)))
+  }
 
   ticks = max(places.last_change(), notches.last_change()) + 1
   var xs = List.filled(ticks, 0.0), ys = List.filled(ticks, 0.0)

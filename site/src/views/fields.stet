@@ -101,7 +101,11 @@ pub view SpotFields(spot: Spot) {
 
 pub view MeansContactField(is_ticked: Bool) {
   <label class="whole">
-    <input type="checkbox" checked={is_ticked} on.change={editor.apply(:set_means_contact(checked))}/>
+    <input
+      type="checkbox"
+      checked={is_ticked}
+      on.change={editor.apply(:set_means_contact(checked))}
+    />
     "Sits or embraces here"
   </label>
 }

@@ -40,7 +40,9 @@ pub view MoveForm(actor: Size, blocking: Blocking, move: Size) {
     </p>
   }
   if not collisions.is_empty() { <Collisions actor={actor} collisions={collisions}/> }
+
   is_flagged = blocking.crossings_in(move).any(it => it.is_flagged)
+
   if cue.what.mark is not none and (is_flagged or not collisions.is_empty()) {
     <button class="whole" on.click={retime(actor, move)}>"Find a clear start"</button>
   }
@@ -61,10 +63,11 @@ view Collisions(actor: Size, collisions: [Contact]) {
 
 fn retime(actor: Size, move: Size) {
   blocking = editor.blockings[actor]
-  start = retiming.clear_start(editor.blockings, editor.scenery, actor, move) else return toasts.show(
-    "No free start was found within a minute of this one. Try a slower turn, or another path.",
-    kind: :warning,
-  )
+  start = retiming.clear_start(editor.blockings, editor.scenery, actor, move)
+    else return toasts.show(
+      "No free start was found within a minute of this one. Try a slower turn, or another path.",
+      kind: :warning,
+    )
   editor.apply(:set_timing(Timing { start, length: blocking.actor.moves.cues[move].length }))
   toasts.show("{blocking.actor.name} now sets off at {words.clock(start)}.", kind: :success)
 }

@@ -58,7 +58,13 @@ pub view Outline(piece: Piece) {
         <path class="threshold" d="M{-half} 0H{half}"/>
         for side in [-1, 1] {
           (wide, deep) = (size(post_width), size(post_depth))
-          <rect x={F64(side) * (half + wide / 2.0) - wide / 2.0} y={-deep / 2.0} width={wide} height={deep} rx="3"/>
+          <rect
+            x={F64(side) * (half + wide / 2.0) - wide / 2.0}
+            y={-deep / 2.0}
+            width={wide}
+            height={deep}
+            rx="3"
+          />
         }
       }
       :wall | :bench => <rect x={-half} y={-depth / 2.0} width={2.0 * half} height={depth} rx="5"/>

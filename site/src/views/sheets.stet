@@ -3,7 +3,8 @@ import extra/data_table { Column, column }
 import widgets/tabs
 import ../editor
 import ../playback
-import ../sheet_rows
+import ../printing
+import ../sheet_rows { ContactRow }
 import ../words
 
 table Sheet | title: Str {
@@ -192,15 +193,32 @@ view Contacts() {
     class="rows"
     empty="Nobody touches the scenery or anyone else."
   >
-    view cell(row, field) {
-      match field {
-        "tick" => <TimeLink tick={row.tick}/>
-        "is_meant" if row.is_meant => <span class="muted">"Meant"</span>
-        "is_meant" => <span class="badge danger">"Collision"</span>
-        else => "{@table.cell_text(row, field)}"
+    view body() {
+      // Left to themselves, a page's tables stop at 10,000 rows on paper.
+      if printing.is_printing {
+        for i, row in @table.page key row.id {
+          <data_table.TableRow table={@table} index={i} row={row} cell={ContactCell}/>
+        }
+      } else {
+        <data_table.Rows table={@table}>
+          view row(i, row) {
+            <data_table.TableRow table={@table} index={i} row={row} cell={ContactCell}/>
+          }
+        </data_table.Rows>
       }
     }
   </data_table.Table>
+}
+
+view ContactCell(row: ContactRow, field: Text) {
+  match field {
+    "tick" => <TimeLink tick={row.tick}/>
+    "until" => "{row.until}"
+    "actor" => "{row.actor}"
+    "other" => "{row.other}"
+    _ if row.is_meant => <span class="muted">"Meant"</span>
+    else => <span class="badge danger">"Collision"</span>
+  }
 }
 
 // A time that takes the previews to that moment.

@@ -2,6 +2,7 @@ import icons { Icon }
 import uploads { FileButton }
 import widgets/menus { Menu, MenuItem }
 import ../editor
+import ../printing
 import ../rules/examples
 import ../rules/scenery { Kind }
 import ../scene_files
@@ -69,7 +70,7 @@ view FileTools() {
     "Open"
   </FileButton>
   <button class="ghost" on.click={scene_files.download()}>"Save file"</button>
-  <button class="ghost" on.click={Window.print()}>"Print"</button>
+  <button class="ghost" on.click={printing.print()}>"Print"</button>
   <button class="ghost" on.click={@shows_help = true}>"Help"</button>
   if @shows_help { <Help on.close={@shows_help = false}/> }
 }
