@@ -14,7 +14,7 @@ const allowance = 0.005 + 1e-9
 // A part of a floor, with its sides square to the notch.
 pub data Bounds { low: Vector, high: Vector }
 
-inline fn Bounds.holds(self, mark: Vector) -> Bool {
+pub inline fn Bounds.holds(self, mark: Vector) -> Bool {
   @low.x <= mark.x <= @high.x and @low.y <= mark.y <= @high.y
 }
 

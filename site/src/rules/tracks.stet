@@ -2,10 +2,10 @@
 // so these go through the scene once instead, and stop when the last cue has ended.
 import ./bodies { Bounds, against }
 import ./revolve { Floor, Revolve }
-import ./route { Leg, Route }
+import ./route { Route, standing_rides_the_floor }
 import ./schedule { Schedule, Tick, last_tick }
-import ./spot { Spot, Vector }
-import ./turn { Turn, angle_after, rates_between }
+import ./spot { Vector }
+import ./turn { Turn, angle_after, rates_between, rests_between_turns }
 
 // A vector for each tick. The last one goes on to the end of the scene. A browser is far quicker
 // with two lists of numbers than with one of records.
@@ -25,6 +25,11 @@ const run_length = 32
 // An actor's track over one floor, and the bounds of each run of it. Most runs are nowhere near a
 // given piece, so their ticks needn't be looked at one by one.
 pub type Trail { pub readonly marks: Track, runs: List<Bounds> }
+  claim @runs.size * run_length > @marks.last_change()
+  claim every tick in 0..=@marks.last_change() {
+    (mark, run) = (@marks.at(tick), @runs[tick / run_length])
+    not (mark.x < run.low.x or mark.x > run.high.x or mark.y < run.low.y or mark.y > run.high.y)
+  }
 
 pub fn Trail.new(places: Track, notches: Track) -> Trail {
   claim every tick: Tick {
@@ -50,11 +55,18 @@ pub fn Trail.new(places: Track, notches: Track) -> Trail {
 
 // The next tick at which they might be within these bounds.
 pub inline fn Trail.next_chance(self, bounds: Bounds, tick: Tick) -> Int {
+  claim result > tick
+  claim every later in tick + 1..min(result, @marks.last_change() + 1) {
+    not bounds.holds(@marks.at(later))
+  }
+
   is_clear = tick % run_length == 0 and @runs[tick / run_length].is_clear_of(bounds)
   if is_clear { tick + run_length } else { tick + 1 }
 }
 
 fn extremes(numbers: [F64]) -> (F64, F64) {
+  claim every number in numbers { not (number < result.0 or number > result.1) }
+
   var least = F64.infinity(), most = -F64.infinity()
   for number in numbers {
     if number < least { least = number }
@@ -128,6 +140,20 @@ pub fn places(angles: Angles, route: Route) -> Track {
   var floor = revolve.rims.floor_at(route.opening.radius)
   var mark = route.opening
   for tick in 0..=stop {
+    invariant xs.size == stop + 1 and ys.size == stop + 1 and begun <= legs.size
+    invariant every i, leg in legs { (i < begun) == (leg.start < tick - 1) }
+    invariant if begun == 0 {
+      floor == revolve.rims.floor_at(route.opening.radius) and mark == route.opening
+    } else {
+      leg = legs[begun - 1]
+      floor == revolve.rims.floor_at(leg.to.radius)
+        and mark == revolve.mark_under(revolve.seen(leg.to, leg.frame, leg.end), floor, leg.end)
+    }
+
+    invariant every i in 0..tick {
+      identical(Vector { x: xs[i], y: ys[i] }, route.spot_at(i).vector())
+    }
+
     if begun < legs.size and legs[begun].start < tick {
       leg = legs[begun]
       floor = revolve.rims.floor_at(leg.to.radius)
@@ -141,8 +167,17 @@ pub fn places(angles: Angles, route: Route) -> Track {
       mark.turned(angles.at(floor, tick))
     }
 
+    prove legs.last_where(it => it.start < tick)
+      == (if begun == 0 { none } else { some(legs[begun - 1]) })
+    prove spot == route.spot_at(tick)
     place = spot.vector()
     (xs[tick], ys[tick]) = (place.x, place.y)
+  }
+
+  prove every tick in stop..=last_tick { route.spot_at(tick) == route.spot_at(stop) } by {
+    rests_between_turns(revolve.disk_turns, stop, tick)
+    rests_between_turns(revolve.ring_turns, stop, tick)
+    standing_rides_the_floor(route, stop, tick)
   }
 
   Track { xs, ys }

@@ -1,5 +1,6 @@
 import ./route { Move }
 import ./samples { DrawnCues, DrawnRevolve }
+import ./spot { Spot }
 
 test "a track has what the route and the revolve give for each tick, and after the last cue" (
   drawn: DrawnRevolve,
