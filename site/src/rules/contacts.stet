@@ -138,8 +138,6 @@ pub fn Survey.pairs(self) -> List<Pair> {
 
   var found = List<Pair>()
   for actor in 0..@actors.size {
-    invariant are_pairs_before(found, @staging(), Pair { actor, other: :actor(0) })
-
     for later in actor + 1..@actors.size {
       invariant are_pairs_before(found, @staging(), Pair { actor, other: :actor(later) })
 
@@ -244,16 +242,6 @@ fn spells(last: Tick, touches: fn(Tick) -> Bool, next_chance: fn(Tick) -> Int) -
         and (every at in it.start..min(it.stop(), last + 1) { touches(at) })
         and (it.start == 0 or not touches(it.start - 1))
         and if it.end is some(end) { not touches(end) }
-    }
-
-    invariant every at in 0..min(tick, last + 1) {
-      if touches(at) {
-        any it in found { it.is_under_way(at) }
-      }
-    }
-
-    invariant every j, later in found {
-      every i in 0..j { found[i].start < later.start }
     }
 
     spec since = tick
@@ -444,6 +432,8 @@ pub proof fn lists_agree(whole: [Contact], own: [Contact], staging: Staging, pai
   prove are_contacts_of(part, staging, pair)
   prove every it in part { own.has(it) } by { is_listed(it, own, staging) }
   prove every it in own { part.has(it) } by { is_listed(it, part, staging) }
+
+  // They have the same contacts, and both are in order of time.
   same_members_sorted(part, own, (a, b) => a.spell.start < b.spell.start)
 }
 
@@ -452,10 +442,4 @@ proof fn is_listed(contact: Contact, found: [Contact], staging: Staging) {
   claim found.has(contact)
 
   prove is_touching(staging, contact.pair, contact.spell.start)
-  prove every it in found {
-    if it.spell.is_under_way(contact.spell.start) { it == contact }
-  } by {
-    prove it.spell.start == contact.spell.start
-    prove it.spell.stop() == contact.spell.stop()
-  }
 }

@@ -54,9 +54,6 @@ pub fn clear_start(cast: [Blocking], scenery: [Piece], actor: Size, move: Size) 
       survey.recast(actor, retimed, Route(blocking.route.revolve, retimed.opening, retimed.moves))
       worse = first_worse(pairings, survey, actor, cues[move], moved) else {
         proof pairs_suffice(pairings, staging, survey.staging(), actor, cues[move], moved)
-        prove every other: Schedule<Move> {
-          if other.cues == retimed.moves.cues { identical(other, retimed.moves) }
-        }
 
         return start
       }
