@@ -252,6 +252,15 @@ spec fn keeps_apart(
   }
 }
 
+// The actor doesn't run into anyone or anything that they didn't already.
+spec fn meets_nothing_new(before: [Contact], after: [Contact], actor: Size) -> Bool {
+  every now in after {
+    if not now.is_meant and now.pair.has(:actor(actor)) {
+      any earlier in before { earlier.pair == now.pair and not earlier.is_meant }
+    }
+  }
+}
+
 spec fn keeps_apart_from(staging: Staging, actor: Size, move: Size, start: Tick) -> Bool {
   who = staging.actors.get(actor) else return false
   revolve = staging.routes.get(actor)?.revolve else return false
@@ -405,7 +414,7 @@ pub proof fn clears_the_collisions(
         cast.with_item_at(actor, after),
         changed.scene.scenery,
       ) returns has {
-    keeps_apart(had, has, actor, cue, moved)
+    keeps_apart(had, has, actor, cue, moved) and meets_nothing_new(had, has, actor)
   }
 
   spec staging = staging_of(cast, work.scene.scenery)
