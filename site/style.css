@@ -98,6 +98,7 @@ h1 { margin: 0; font: 600 1.45rem / 1.15 var(--serif); overflow-wrap: anywhere }
 .inspector header { display: flex; align-items: center; gap: 4px; min-height: 28px }
 .inspector h2 { margin: 0 auto 0 0; font: 600 1.15rem var(--serif); overflow-wrap: anywhere }
 .inspector label { gap: 3px; font-size: 0.82rem }
+.inspector label:has([type="checkbox"]) { gap: 8px }
 .inspector .input { width: 100% }
 .inspector .input input { flex: 1; min-width: 0; max-width: none }
 .inspector .segmented { display: flex; width: 100% }

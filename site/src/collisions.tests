@@ -1,4 +1,5 @@
-import test_tabs { BrowserTab, css, role }
+import json
+import test_tabs { BrowserTab, becomes_true, css, role }
 import ./encounters {
   actor, changing_places, piece, staged, lamp_comes_round, side_by_side, taking_a_seat,
 }
@@ -140,4 +141,26 @@ test "Help explains collisions and meant contacts" {
   for words in ["by more than 5 mm is a collision", "Sits or embraces here", "Find a clear start"] {
     expect tab.has_text(css(".help"), words)
   }
+}
+
+test "the collisions follow the scenery and the cast as they're deleted and brought back" {
+  set_time_limit(120s)
+  tab = open_scene(busy_stage())
+  for (target, left) in [("Edit Bench", "3 collisions"), ("Edit Ann", "2 collisions")] {
+    tab.click(target)
+    tab.click("Delete")
+    expect counts(tab) == [left, "No flagged steps"]
+  }
+
+  hits: List<Text> = [
+    "Collides with Lamp from 0:04.7 until 0:05.3.",
+    "Collides with Lamp from 0:22.7 until 0:23.3.",
+  ]
+  expect named(tab, "Hal's move 1") == hits
+  for _ in 0..2 { tab.click("Undo") }
+  expect named(tab, "Hal's move 1") == hits and rows(tab).size == 5
+
+  // Another tab takes away all that the open settings name.
+  tab.store(:local, "scene", json.encode(side_by_side(1500)))
+  expect becomes_true(5s, () => counts(tab) == ["No flagged steps"])
 }

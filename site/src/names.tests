@@ -1,6 +1,7 @@
 import test_tabs { BrowserTab, css }
 import ./rehearsal { drill, enter, open_scene }
-import ./rules/scenery { longest_name }
+import ./rules/scenery { Piece, longest_name }
+import ./rules/spot { Spot }
 
 with test_tabs
 
@@ -27,6 +28,9 @@ test "the widest names leave everything in its place, on a laptop, a phone and p
   // She waits on the ring's edge, so that her name is among the warnings too.
   scene.actors[2].opening.radius = 5100
   scene.limit = 50
+
+  // She stands in this table, so that both names are among the collisions.
+  scene.scenery.push(Piece(name, :table, Spot.at(5500, 0)))
   tab = open_scene(scene)
   for width in [1440, 390] {
     tab.resize(width, 1000)
