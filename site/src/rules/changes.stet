@@ -1,6 +1,7 @@
 // Every way in which a person can change a scene.
 import ./additions
 import ./crossings { Limit }
+import ./front { is_at_front, keeps_its_circles, rides }
 import ./revolve { Drive, Floor, Rims }
 import ./route { Move }
 import ./scene { Scene }
@@ -35,6 +36,7 @@ pub type Change =
   | set_swivel(Swivel)
   | set_timing(Timing)
   | set_turn(Turn)
+  | bring_to_front(piece: Size)
   | set_frame(Floor)
   | set_means_contact(Bool)
 
@@ -48,6 +50,22 @@ pub fn Work.after(self, change: Change, now: Tick) -> Work {
   // A turn that's retimed or stretched keeps its degrees, its direction and its gentleness.
   claim if succeeds and change is :set_timing(timing) and @turn() is some(before) {
     result.turn() is some(cue) and cue.what == before.what and cue.length == timing.length
+  }
+
+  // A piece that's chosen for a turn of its own floor is at the front as that turn ends.
+  claim if succeeds and change is :bring_to_front(i) and @selection is :turn(drive, _) {
+    if @turn() is some(cue) and @scene.scenery.get(i) is some(piece) {
+      if rides(@scene.revolve, drive, piece.spot) {
+        is_at_front(result.scene.revolve, piece.spot, cue.end())
+      } else {
+        result == self
+      }
+    }
+  }
+
+  // That choice leaves all but the turns alone, and `turns_follow` says what it does to those.
+  claim if succeeds and change is :bring_to_front(_) {
+    result == Work { ..self, scene: Scene { ..@scene, revolve: result.scene.revolve } }
   }
 
   // No change loses or alters a cue that it isn't meant for.
@@ -103,6 +121,7 @@ pub fn Work.after(self, change: Change, now: Tick) -> Work {
     }
     :set_timing(timing) => work.set_timing(timing)
     :set_turn(turn) => work.set_turn(turn)
+    :bring_to_front(piece) => work.bring_to_front(piece)
     :set_frame(frame) => work.set_frame(frame)
     :set_means_contact(is_ticked) => work.set_means_contact(is_ticked)
   }
@@ -186,6 +205,14 @@ fn Work.set_turn(edit self, turn: Turn) {
   if @turn() is some(cue) { @put_turn(Cue { ..cue, what: turn }) }
 }
 
+fn Work.bring_to_front(edit self, piece: Size) {
+  :turn(drive, _) = @selection else return
+  cue = @turn() else return
+  if not front.riders(@scene.revolve, drive, @scene.scenery).has(piece) { return }
+  degrees = front.degrees_to_front(@scene.revolve, cue, @scene.scenery[piece].spot)
+  @set_turn(Turn { ..cue.what, degrees })
+}
+
 // The walk still ends where it did, so only the way there changes.
 fn Work.set_frame(edit self, frame: Floor) {
   cue = @move() else return
@@ -224,6 +251,10 @@ spec fn turns_follow(work: Work, change: Change, changed: Work, drive: Drive) ->
     :set_timing(timing) => is_replaced(before, position, timed(cue, timing), after, landed)
     :set_turn(turn) => landed == position
       and after.cues == before.cues.with_item_at(position, Cue { ..cue, what: turn })
+    :bring_to_front(_) => after.cues.get(position)?.what.degrees is some(degrees)
+      and keeps_its_circles(cue.what.degrees, degrees)
+      and after.cues
+        == before.cues.with_item_at(position, Cue { ..cue, what: Turn { ..cue.what, degrees } })
     else => after == before
   }
 }
