@@ -103,6 +103,7 @@ h1 { margin: 0; font: 600 1.45rem / 1.15 var(--serif); overflow-wrap: anywhere }
 .inspector .input input { flex: 1; min-width: 0; max-width: none }
 .inspector .segmented { display: flex; width: 100% }
 .inspector .segmented button { flex: auto }
+.front-menu [role="menuitem"] { flex: none; height: auto; padding-block: 4px; white-space: normal; overflow-wrap: anywhere }
 
 .note { margin: 0; font-size: 0.82rem; line-height: 1.35; overflow-wrap: anywhere }
 .note:not(.warning, .danger, .result) { color: var(--muted-foreground) }

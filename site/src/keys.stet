@@ -55,7 +55,8 @@ fn is_for_the_focus(event: KeyEvent) -> Bool {
     "ArrowLeft" | "ArrowRight" if can_scroll_sideways() => return true
     "ArrowLeft" | "ArrowRight" =>
       "input:not([type=checkbox]):focus, [role=tab]:focus, [role=menuitem]:focus"
-    else => return false
+    // A slip while typing a piece's name mustn't delete or retime the turn.
+    else => ".front-menu:focus-within"
   }
 
   not Window.find(owners, "id").is_empty()

@@ -12,7 +12,7 @@ pub view Help(on.close) {
       </li>
       <li>
         <strong>"Turn the floors. "</strong>
-        "Move the playhead, and add a turn. Drag a cue to retime it, or its right end to stretch it. It pushes back any later cue in its way."
+        "Move the playhead, and add a turn. Drag a cue to retime it, or its right end to stretch it. It pushes back any later cue in its way. To stop a turn with a piece at the front, choose it from “Bring to the front” in the turn's settings. That works out the degrees once, and keeps the turn's direction. A turn of more than 360° also keeps its whole circles."
       </li>
       <li>
         <strong>"Move the actors. "</strong>

@@ -1,6 +1,10 @@
+import icons { Icon }
+import widgets/menus { Menu, MenuItem }
 import ../editor
 import ../rules/changes { Timing }
+import ../rules/front
 import ../rules/operator { Call }
+import ../rules/revolve { Drive }
 import ../rules/turn { Direction, Turn, longest_ease, most_degrees, shape_of }
 import ../words
 import ./fields { Heading, NumberField, TimingFields }
@@ -30,6 +34,7 @@ pub view TurnForm(call: Call) {
   <p class="note beside">
     {words.circles(planned.degrees) else "It can go past 360°, and every circle is kept."}
   </p>
+  <FrontMenu drive={call.drive}/>
   <TimingFields timing={Timing { start: call.cue.start, length: call.cue.length }}/>
   <NumberField
     label="Gentle start"
@@ -55,4 +60,16 @@ pub view TurnForm(call: Call) {
   <p class="note result">
     "Top speed is {words.rpm(call)}, or {words.speed(call.rim_speed(editor.revolve))} at the rim."
   </p>
+}
+
+view FrontMenu(drive: Drive) {
+  riders = front.riders(editor.revolve, drive, editor.scenery)
+  if riders.is_empty() { return }
+
+  <Menu class="whole" popup_class="front-menu">
+    view label() { "Bring to the front" <Icon name={icons.chevron_down}/> }
+    for piece in riders {
+      <MenuItem on.click={editor.apply(:bring_to_front(piece))}>{editor.scenery[piece].name}</MenuItem>
+    }
+  </Menu>
 }
