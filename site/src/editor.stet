@@ -4,6 +4,7 @@ import extra/undo { History }
 import widgets/dialog
 import widgets/toasts
 import ./cue_keys { CueKeys }
+import ./drawing/labels { Partner }
 import ./playback
 import ./rules/additions { NoRoom }
 import ./rules/blocking { Blocking }
@@ -39,6 +40,8 @@ pub live blockings = @actors.map(actor => Blocking(actor, @revolve, @limit))
 pub live warnings = standing.warnings(@blockings)
 pub live all_contacts = contacts.find(@revolve, @blockings, @scenery)
 pub live collisions = @all_contacts.filter(it => not it.is_meant)
+live meetings = @all_contacts.filter(it => it.pair.other is :actor(_))
+live meetings_now = @meetings.filter(it => it.spell.is_under_way(playback.tick))
 pub live line_ups = doorways.find(@revolve, @scenery)
 pub live calls = operator.calls(@revolve)
 
@@ -48,6 +51,13 @@ pub live length = @saved.value.length()
 pub live is_unreadable = @saved.is_unreadable
 pub live can_undo = @history.can_undo()
 pub live can_redo = @history.can_redo()
+
+// Someone that this actor is in contact with at the playhead, as the audience sees them.
+pub fn partner_of(actor: Size) -> Partner? {
+  meeting = try @meetings_now.first_where(it => it.pair.has(:actor(actor)))
+  :actor(other) = meeting.pair.opposite(actor) else return none
+  Partner { spot: @blockings[other].route.spot_at(playback.tick), is_later: other > actor }
+}
 
 pub fn select(wanted: Selection) {
   cancel_drag()

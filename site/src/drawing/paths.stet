@@ -1,6 +1,9 @@
 // Writes SVG paths. Points are given in meters, and the drawings' units are centimeters.
 import ../rules/spot { Vector }
 
+// How far a plan sees from the center, which takes in the front row.
+pub const plan_reach = 700.0
+
 pub fn units(meters: F64) -> F64 { (meters * 100.0).round_to(1) + 0.0 }
 
 // A size in millimeters, in the drawings' units.

@@ -1,7 +1,6 @@
 import ./changes { Work }
 import ./samples { DrawnRevolve, floor_under, steady, turning }
 import ./scene { Scene }
-import ./turn { Direction }
 
 // What the disk's only turn comes to, once a door that opens at this spot is chosen.
 fn chosen(degrees: Int, door: Spot) -> Int? {

@@ -1,4 +1,5 @@
 // The stage as the audience sees it.
+import ../drawing/labels
 import ../drawing/paths { units }
 import ../drawing/perspective { Part }
 import ../editor
@@ -44,7 +45,7 @@ pub view House() {
           style.color="hsl(38 26% {(46.0 + 24.0 * part.light).round()}%)"
         />
         :actor(actor) => if editor.blockings.get(actor) is some(blocking) {
-          <Figure blocking={blocking}/>
+          <Figure actor={actor} blocking={blocking}/>
         }
       }
     }
@@ -78,7 +79,7 @@ fn from_back_to_front() -> List<Thing> {
   things.sorted_by(((nearer, _)) => nearer.sort_key()).map(((_, thing)) => thing)
 }
 
-view Figure(blocking: Blocking) {
+view Figure(actor: Size, blocking: Blocking) {
   live ground = blocking.route.spot_at(playback.tick).vector()
   live feet = perspective.project(@ground)
 
@@ -95,6 +96,6 @@ view Figure(blocking: Blocking) {
     />
     <path class="body" d="M0 -128V-92"/>
     <circle cy="-162" r="14" fill="currentColor"/>
-    <text y="-188">{blocking.actor.name}</text>
+    <text y={labels.in_house(@ground, editor.partner_of(actor))}>{blocking.actor.name}</text>
   </g>
 }

@@ -1,6 +1,6 @@
 // The stage from above, with the audience at the bottom. All that a pointer can do here can
 // also be done by the keys, in the inspector.
-import ../drawing/paths { units }
+import ../drawing/paths { plan_reach, units }
 import ../editor
 import ../playback
 import ../rules/changes { Selection }
@@ -10,9 +10,6 @@ import ../rules/spot { Vector }
 import ./plan_figures { Mark, OnFloor, PlacedPiece, Token }
 import ./plan_shapes { Boards }
 import ./plan_traces { Beams, Footprints, Paths }
-
-// How far the picture sees from the center, which takes in the front row.
-const reach = 700.0
 
 // A press that strays by fewer pixels than this is only a click.
 const slack = 3.0
@@ -42,13 +39,13 @@ pub view Plan(frame: Floor, label: Str) {
     }
 
     @grip = Grip { ..held, has_moved: true }
-    place = held.place + pixels * (2.0 * reach / units(1.0) / event.width)
+    place = held.place + pixels * (2.0 * plan_reach / units(1.0) / event.width)
     editor.drag_to(:drop_at(place.spot().turned(@camera)))
   }
 
   <svg
     class="plan from-{frame.name}"
-    viewBox="{-reach} {-reach} {2.0 * reach} {2.0 * reach}"
+    viewBox="{-plan_reach} {-plan_reach} {2.0 * plan_reach} {2.0 * plan_reach}"
     role="img"
     aria-label={label}
     on.pointermove={follow(event)}
@@ -94,6 +91,7 @@ pub view Plan(frame: Floor, label: Str) {
       is_at_opening = blocking.route.legs.all(leg => playback.tick <= leg.start)
       <Token
         role="presentation"
+        actor={actor}
         blocking={blocking}
         camera={@camera}
         class.selected={editor.selection.actor_position() == actor}

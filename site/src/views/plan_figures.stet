@@ -1,5 +1,6 @@
 // The things on a plan that follow the playhead. `camera` is the angle of the floor that the plan
 // holds still.
+import ../drawing/labels
 import ../drawing/paths { size, units }
 import ../editor
 import ../playback
@@ -57,7 +58,7 @@ pub view OnFloor(floor: Floor, camera: Int, children: view()) {
 }
 
 // An actor, with an arrow for the way that they're walking. It's as long as a second's walk.
-pub view Token(blocking: Blocking, camera: Int, ...g) {
+pub view Token(actor: Size, blocking: Blocking, camera: Int, ...g) {
   live place = blocking.route.spot_at(playback.tick).turned(-camera).vector()
   live velocity = pace.velocity_on(blocking.route, playback.tick).turned(-camera)
 
@@ -78,6 +79,6 @@ pub view Token(blocking: Blocking, camera: Int, ...g) {
     }
     <circle class="alarm" r="44"/>
     <circle r="27"/>
-    <text y="-42">{blocking.actor.name}</text>
+    <text y={labels.on_plan(@place, editor.partner_of(actor), camera)}>{blocking.actor.name}</text>
   </g>
 }
