@@ -23,7 +23,12 @@ pub fn on_plan(place: Vector, partner: Partner?, camera: Int) -> F64 {
   other = partner else return -over_token
   (own_y, other_y) = (units(place.y), units(other.spot.turned(-camera).vector().y))
   above = min(own_y, other_y) - over_token - plan_line
-  first_line = if above - plan_line >= -plan_reach { above } else { max(own_y, other_y) + under_token }
+  first_line = if above - plan_line >= -plan_reach {
+    above
+  } else {
+    max(own_y, other_y) + under_token
+  }
+
   (first_line + (if other.is_later { 0.0 } else { plan_line }) - own_y).round_to(1)
 }
 

@@ -8,7 +8,7 @@ import ./scene { Scene }
 import ./scenery { Kind, Name, Swivel, Width }
 import ./schedule { Cue, Length, Schedule, Tick, is_added, is_removed, is_replaced }
 import ./spot { Spot, degree }
-import ./turn { Turn }
+import ./turn { Turn, ends_as_changed }
 
 pub type Selection = nothing | piece(Size) | actor(Size) | turn(Drive, Size) | move(Size, Size)
 
@@ -53,15 +53,7 @@ pub fn Work.after(self, change: Change, now: Tick) -> Work {
   }
 
   // A piece that's chosen for a turn of its own floor is at the front as that turn ends.
-  claim if succeeds and change is :bring_to_front(i) and @selection is :turn(drive, _) {
-    if @turn() is some(cue) and @scene.scenery.get(i) is some(piece) {
-      if rides(@scene.revolve, drive, piece.spot) {
-        is_at_front(result.scene.revolve, piece.spot, cue.end())
-      } else {
-        result == self
-      }
-    }
-  }
+  claim if succeeds and change is :bring_to_front(piece) { is_brought(self, piece, result) }
 
   // That choice leaves all but the turns alone, and `turns_follow` says what it does to those.
   claim if succeeds and change is :bring_to_front(_) {
@@ -126,6 +118,11 @@ pub fn Work.after(self, change: Change, now: Tick) -> Work {
     :set_means_contact(is_ticked) => work.set_means_contact(is_ticked)
   }
 
+  prove every actor in 0..@scene.actors.size { moves_follow(self, change, work, actor) } by {
+    cases change
+  }
+
+  prove cast_follows(self, change, work) by { cases change }
   work
 }
 
@@ -206,11 +203,19 @@ fn Work.set_turn(edit self, turn: Turn) {
 }
 
 fn Work.bring_to_front(edit self, piece: Size) {
-  :turn(drive, _) = @selection else return
+  claim succeeds and is_brought(old self, piece, self)
+  claim identical(self, Work { ..old self, scene: Scene { ..old @scene, revolve: @scene.revolve } })
+  claim @scene.revolve.rims == old @scene.revolve.rims
+  claim every drive: Drive { turns_follow(old self, :bring_to_front(piece), self, drive) }
+
+  :turn(drive, position) = @selection else return
   cue = @turn() else return
   if not front.riders(@scene.revolve, drive, @scene.scenery).has(piece) { return }
   degrees = front.degrees_to_front(@scene.revolve, cue, @scene.scenery[piece].spot)
-  @set_turn(Turn { ..cue.what, degrees })
+  turn = Turn { ..cue.what, degrees }
+  spec before = @scene.revolve.turns(drive)
+  @set_turn(turn)
+  proof ends_as_changed(before, @scene.revolve.turns(drive), position, turn)
 }
 
 // The walk still ends where it did, so only the way there changes.
@@ -236,6 +241,15 @@ fn Work.put_turn(edit self, cue: Cue<Turn>) {
 fn Work.put_move(edit self, cue: Cue<Move>) {
   :move(actor, i) = @selection else return
   @selection = :move(actor, @scene.actors[actor].moves.replace(i, cue))
+}
+
+// A piece that doesn't go round with the selected turn can't be chosen for it.
+spec fn is_brought(work: Work, piece: Size, changed: Work) -> Bool {
+  :turn(drive, _) = work.selection else return changed == work
+  cue = work.turn() else return changed == work
+  opening = work.scene.scenery.get(piece)?.spot else return changed == work
+  if not rides(work.scene.revolve, drive, opening) { return changed == work }
+  is_at_front(changed.scene.revolve, opening, cue.end())
 }
 
 // What each change does to one floor's turns.

@@ -21,6 +21,8 @@ pub fn riders(revolve: Revolve, drive: Drive, scenery: [Piece]) -> List<Size> {
 
 // `opening` is where the piece is as the scene opens, on the floor that makes this turn.
 pub fn degrees_to_front(revolve: Revolve, cue: Cue<Turn>, opening: Spot) -> Degrees {
+  spec earlier = turned_under(revolve, opening, 0, cue.start)
+  claim is_front(opening.bearing + earlier + cue.what.direction.sign * result * degree)
   claim keeps_its_circles(cue.what.degrees, result)
 
   bearing = revolve.carried(opening, 0, cue.start).bearing
@@ -42,7 +44,11 @@ pub spec fn rides(revolve: Revolve, drive: Drive, spot: Spot) -> Bool {
 
 // Whether the audience sees what opened at this spot within half a degree of the front.
 pub spec fn is_at_front(revolve: Revolve, opening: Spot, tick: Tick) -> Bool {
-  bearing = (opening.bearing + turned_under(revolve, opening, 0, tick)).floor_mod(full_circle)
+  is_front(opening.bearing + turned_under(revolve, opening, 0, tick))
+}
+
+spec fn is_front(angle: Int) -> Bool {
+  bearing = angle.floor_mod(full_circle)
   2 * min(bearing, full_circle - bearing) <= degree
 }
 

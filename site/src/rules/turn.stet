@@ -151,6 +151,26 @@ pub proof fn is_never_shortened(turns: Schedule<Turn>, position: Size, tick: Tic
   claim if tick == cue.end() { forward == cue.what.degrees * degree }
 }
 
+// Whatever a turn is changed to, it sets off from where the earlier ones left its floor.
+pub proof fn ends_as_changed(
+  before: Schedule<Turn>,
+  after: Schedule<Turn>,
+  position: Size,
+  turn: Turn,
+) {
+  require position < before.cues.size
+
+  spec cue = before.cues[position]
+
+  require after.cues == before.cues.with_item_at(position, Cue { ..cue, what: turn })
+
+  claim angle_after(after, cue.end())
+    == angle_after(before, cue.start) + turn.direction.sign * turn.degrees * degree
+
+  is_never_shortened(after, position, cue.end())
+  prove angle_after(after, cue.start) == angle_after(before, cue.start)
+}
+
 // A floor stays where a turn has left it, and isn't wound back to within a circle.
 pub proof fn rests_between_turns(turns: Schedule<Turn>, since: Tick, until: Tick) {
   require since <= until, every cue in turns.cues { cue.end() <= since or until <= cue.start }

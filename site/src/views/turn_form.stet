@@ -64,12 +64,15 @@ pub view TurnForm(call: Call) {
 
 view FrontMenu(drive: Drive) {
   riders = front.riders(editor.revolve, drive, editor.scenery)
+
   if riders.is_empty() { return }
 
   <Menu class="whole" popup_class="front-menu">
     view label() { "Bring to the front" <Icon name={icons.chevron_down}/> }
     for piece in riders {
-      <MenuItem on.click={editor.apply(:bring_to_front(piece))}>{editor.scenery[piece].name}</MenuItem>
+      <MenuItem on.click={editor.apply(:bring_to_front(piece))}>
+        {editor.scenery[piece].name}
+      </MenuItem>
     }
   </Menu>
 }
