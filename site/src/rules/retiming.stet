@@ -421,7 +421,6 @@ pub proof fn clears_the_collisions(
   spec restaged = staging_of(cast.with_item_at(actor, after), changed.scene.scenery)
   prove changed.scene.scenery == work.scene.scenery and changed.scene.revolve == work.scene.revolve
   prove after.actor.moves.cues == cast[actor].actor.moves.cues.with_item_at(move, moved)
-  prove identical(after.actor, Actor { ..cast[actor].actor, moves: after.actor.moves })
   prove identical(restaged, staging.recast(actor, after.actor, after.route))
   prove keeps_apart_in(staging, restaged, actor, cue, moved)
 }

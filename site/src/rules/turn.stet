@@ -166,9 +166,6 @@ pub proof fn ends_as_changed(
 
   claim angle_after(after, cue.end())
     == angle_after(before, cue.start) + turn.direction.sign * turn.degrees * degree
-
-  is_never_shortened(after, position, cue.end())
-  prove angle_after(after, cue.start) == angle_after(before, cue.start)
 }
 
 // A floor stays where a turn has left it, and isn't wound back to within a circle.
