@@ -1,4 +1,4 @@
-import test_tabs { css, open_tab, wait }
+import test_tabs { css, open_tab, role, wait }
 import ./rehearsal { enter, open_scene }
 import ./rules/revolve { Floor }
 import ./rules/samples { hold, steady, turning, walk }
@@ -43,6 +43,18 @@ test "the largest scene plays, and can be edited" {
   tab.click("Pause")
   enter(tab, "Edge limit", "1")
   expect tab.texts(css(".flags")) == ["160 flagged steps"]
+}
+
+test "the last turn of the largest scene can bring a piece to the front" {
+  set_time_limit(120s)
+  tab = open_scene(largest())
+  tab.click("Edit Q40")
+  tab.click("Bring to the front")
+  expect tab.count(role(:menuitem)) == 15
+
+  // It opens at 330°, and the ring's 19 earlier turns leave it at 30°.
+  tab.click(role(:menuitem, "Piece 30"))
+  expect tab.value("Turns by") == "30"
 }
 
 test "the largest scene is warned about with the whole cast waiting on edges" {
