@@ -36,3 +36,40 @@ These look deliberate, and I saw each of them. The disk's edge is at 3 m, the ri
 - **A ticked walk may go right through its bench.** One that enters a 4 m bench at one end and walks its length to sit at the other is “Meant” all the way, with no collision.
 - **Nothing on the sheets says that scenery will hit scenery.** A 6 m wall on the disk that sweeps through a tree on the ring gives no row and no count. Help says that this isn't checked.
 - **The operator's speed is too coarse for a slow creep.** 45° over five minutes is given as “0.03 rpm”, which would make 54°. 10° over ten minutes is given as “0.00 rpm”.
+
+## 2027-01-08, of f66c89a
+
+This is a second look at the same code, at what the review above didn't try. Its two bugs are still open. I ran the built page in Chromium 156.
+
+- I printed long sheets with the Print button, through the browser's own Save as PDF, and counted the rows on the pages. That found bug 1.
+- On the screen, every row of a ten-minute scene can be scrolled to, and the three counts visit all of its 169 flagged steps, 135 collisions and 39 standing warnings.
+- I dragged a piece, a start or a ✕ 54 times, on all three plans and at random moments of two turns. Each landed within 0.08 m of where it was aimed.
+- I tried keys and a second finger in the middle of a drag, Ctrl+Z in fields, typing a name into “Bring to the front”, and its 40th piece on a phone 320 px wide.
+- I tried full storage, going Back to the page after another tab's edit, a file with a byte order mark, and odd titles. Nothing was lost without a message.
+
+### Bugs
+
+**1. A sheet of 84 rows or more prints blank, or with only about 20 rows. Flagged steps and operator's cues are lost from the paper.**
+
+- Input: in “The Night Visitor”, press Cleo's “+ Walk” 80 times, so that Walking speeds has 88 rows. Press Print, and save as PDF.
+- Right answer: all 88 rows. README.md says that Print prints all five sheets, and that a printout has every row up to about 10,000. That's the limit that the ticket accepts.
+- What it did: Walking speeds is its headings over blank pages, with no rows and no message. If that sheet is on the screen as Print is pressed, it has 20 rows.
+- An ordinary cast gets there. Let the ring turn 3600° over 0–300 s, and have 8 actors each make six walks of 6 s between 6 m and 2 m out, in the audience's view. The page counts 96 flagged steps. The printout has none of them, and none of the 144 walking rows. Seven actors with four such walks each are enough to blank Walking speeds.
+- With 83 turns, all 83 cues are printed. With 84, only 20 are. Sheets of 90 doorway moments and 90 standing warnings came out empty too. Collisions printed whole, at 135 rows.
+- It's the same after `stet build` and `stet release`. The test “a printout has every flag, though the screen only draws the rows in view” passes, but a scene like its own, with 120 flags, printed 20 of them in Chromium. So check a fix on a real PDF.
+
+**2. A doorway whose posts stand across an edge can get no warning.**
+
+- Input: put a doorway 1 m wide at 2.85 m from the center, where the disk's edge is at 3 m.
+- Right answer: “It stands across an edge, so a turn would drag it apart”, and the red outline on the plans, as other pieces get. README.md says that a doorway is its two posts, each 0.14 m by 0.32 m. Their outer corners are then 3.077 m out, so both are 7.7 cm over the edge.
+- What it did: the plans draw both posts across the edge, but there's no warning and no red outline. The warning only comes at 2.9 m.
+- It's also missing for that doorway at 4.85 m, which is 5 cm over the ring's edge, and for Front door in “The Night Visitor” at 2.8 m, which is 4 cm over the disk's.
+
+### For the owner to decide
+
+I saw each of these. The edges are at 3 m and 5 m.
+
+- **Ctrl+Z in a field looks like Undo, but leaves other cues pushed back.** In “The Night Visitor”, type 45 in Q1's “Lasts” and press Enter, which pushes Q4 from 0:36 to 0:46. Press Ctrl+Z. The field reads 13 again, though the sheet still has 45 s. Leave the field, and Q1 is back to 13 s, but Q4 stays at 0:46, ten seconds after the Q3 that it went with. The key undoes only the typing there, and Help just calls it Undo.
+- **With a limit of 0, floors that turn together can be flagged.** The disk turns 100° over 0–30 s and the ring 100° over 10–40 s, with no gentle starts or stops, so the edge between them is still from 0:10 to 0:30. A step across it at 0:16.3 is “Over the limit” at 0.01 m/s, and someone who stands 3.1 m out gets 668 standing warnings. README.md admits this rounding, but only gives a far-fetched case. A limit of 0 is how one would say “no stepping on a moving edge”.
+- **A walk's “Bearing” isn't from the audience if the walk is fixed to a floor.** In “The Night Visitor”, type 0 for Ada's walk, and she ends at the side of the stage, at 270°. It's measured from the disk's notch, which the settings don't say. The only note on that field, for pieces and actors, says “Bearings go clockwise from the front”.
+- **A doorway lines up through other scenery.** A door on the disk that stops at the front, right behind a 3 m wall on the ring, is listed as in line with the audience to the end.
