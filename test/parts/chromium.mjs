@@ -112,14 +112,15 @@ export async function withPage(steps) {
       return pdf;
     }
 
-    const printers = {
-      "the Print button": () => click("Print").then(savedPdf),
-      // As with Ctrl+P, the page hears nothing until `beforeprint`.
-      "the browser's command": () => send("Page.printToPDF").then((it) => Buffer.from(it.data, "base64")),
-    };
+    async function pressCtrlP() {
+      const key = { modifiers: 2, key: "p", code: "KeyP", windowsVirtualKeyCode: 80, nativeVirtualKeyCode: 80 };
+      for (const type of ["rawKeyDown", "keyUp"]) await send("Input.dispatchKeyEvent", { type, ...key });
+    }
+
+    const printers = { "the Print button": () => click("Print"), "Ctrl+P": pressCtrlP };
 
     await load();
-    await steps({ send, run, open, click, print: (way) => printers[way]() });
+    await steps({ send, run, open, click, print: (way) => printers[way]().then(savedPdf) });
   } finally {
     call("Browser.close");
     await ended;
