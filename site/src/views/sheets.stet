@@ -1,10 +1,11 @@
 // What the page hands to the operator and the cast. A printout has all five sheets.
+import fields { Fields }
 import extra/data_table { Column, column }
 import widgets/tabs
 import ../editor
 import ../playback
 import ../printing
-import ../sheet_rows { ContactRow }
+import ../sheet_rows
 import ../words
 
 table Sheet | title: Str {
@@ -52,6 +53,32 @@ fn unsorted(columns: [(Str, Str)]) -> List<Column> {
   })
 }
 
+// The screen gets only the rows that are in view. Left to itself, a table does that on paper too,
+// where none may be in view, so a printout is given them all.
+view SheetTable<T: Fields + Owned + Copy>(
+  table: data_table.table<T>,
+  label: Str,
+  empty: Str = "",
+  cell: view(T, Text),
+  ...div,
+) {
+  <data_table.Table table={table} label={label} empty={empty} class="rows" ...>
+    view body() {
+      if printing.is_printing {
+        for i, row in table.page key row.id {
+          <data_table.TableRow table={table} index={i} row={row} cell={cell}/>
+        }
+      } else {
+        <data_table.Rows table={table}>
+          view row(i, row) {
+            <data_table.TableRow table={table} index={i} row={row} cell={cell}/>
+          }
+        </data_table.Rows>
+      }
+    }
+  </data_table.Table>
+}
+
 view Cues() {
   live columns = unsorted([
     ("cue", "Cue"), ("tick", "Go"), ("floor", "Floor"), ("turn", "Turn"), ("build", "Build over"),
@@ -63,16 +90,15 @@ view Cues() {
   <p class="note">
     "Directions are as seen from above. Each floor's notch starts at the front, and its bearing goes clockwise from there. Count the circles, since the notch can't show them."
   </p>
-  <data_table.Table
+  <SheetTable
     table={@table}
     label="The operator's cues"
-    class="rows"
     empty="Nothing turns yet. Add a turn on the timeline."
   >
     view cell(row, field) {
       if field == "tick" { <TimeLink tick={row.tick}/> } else { {@table.cell_text(row, field)} }
     }
-  </data_table.Table>
+  </SheetTable>
 }
 
 view Walks() {
@@ -87,10 +113,9 @@ view Walks() {
   <p class="note">
     "These are speeds over the floor underfoot, so they can be paced out in any room. Left and right are the actors' own, as they face the audience."
   </p>
-  <data_table.Table
+  <SheetTable
     table={@table}
     label="The actors' speeds"
-    class="rows"
     empty="Nobody moves yet. Give an actor a walk or a hold."
   >
     view cell(row, field) {
@@ -106,7 +131,7 @@ view Walks() {
         else => "{@table.cell_text(row, field)}"
       }
     }
-  </data_table.Table>
+  </SheetTable>
 }
 
 view Steps() {
@@ -118,10 +143,9 @@ view Steps() {
   <p class="note">
     "An edge's speed is how fast its two sides slide past each other. A step takes about half a second, so it's given its edge's fastest from a quarter of a second before it crosses until a quarter of a second after. The limit is {words.edge_speed(editor.limit)}."
   </p>
-  <data_table.Table
+  <SheetTable
     table={@table}
     label="The steps between floors"
-    class="rows"
     empty="Nobody steps from one floor to another."
   >
     view cell(row, field) {
@@ -132,7 +156,7 @@ view Steps() {
         else => "{@table.cell_text(row, field)}"
       }
     }
-  </data_table.Table>
+  </SheetTable>
   if not editor.warnings.is_empty() { <Warnings/> }
 }
 
@@ -148,11 +172,11 @@ view Warnings() {
   <p class="note">
     "In each of these spells, someone stands or holds 0.15 m or less from an edge that's over the limit. They aren't steps, so “Find a clear start” doesn't clear them."
   </p>
-  <data_table.Table table={@table} label="The warnings about standing" class="rows standing">
+  <SheetTable table={@table} label="The warnings about standing" class="standing">
     view cell(row, field) {
       if field == "tick" { <TimeLink tick={row.tick}/> } else { {@table.cell_text(row, field)} }
     }
-  </data_table.Table>
+  </SheetTable>
 }
 
 view Doorways() {
@@ -164,16 +188,15 @@ view Doorways() {
   <p class="note">
     "Doorways on different floors are in line while a path 0.5 m wide, running straight out from the center, fits through both."
   </p>
-  <data_table.Table
+  <SheetTable
     table={@table}
     label="The doorways that line up"
-    class="rows"
     empty="No doorways line up. Put one on the disk or the ring, and turn it."
   >
     view cell(row, field) {
       if field == "tick" { <TimeLink tick={row.tick}/> } else { {@table.cell_text(row, field)} }
     }
-  </data_table.Table>
+  </SheetTable>
 }
 
 view Contacts() {
@@ -187,38 +210,20 @@ view Contacts() {
   <p class="note">
     "An actor is a circle 0.5 m across, and is in contact with whatever they overlap by more than 5 mm. A contact with a bench or another actor is meant if it's under way where “Sits or embraces here” is ticked."
   </p>
-  <data_table.Table
+  <SheetTable
     table={@table}
     label="The actors' contacts"
-    class="rows"
     empty="Nobody touches the scenery or anyone else."
   >
-    view body() {
-      // Left to themselves, a page's tables stop at 10,000 rows on paper.
-      if printing.is_printing {
-        for i, row in @table.page key row.id {
-          <data_table.TableRow table={@table} index={i} row={row} cell={ContactCell}/>
-        }
-      } else {
-        <data_table.Rows table={@table}>
-          view row(i, row) {
-            <data_table.TableRow table={@table} index={i} row={row} cell={ContactCell}/>
-          }
-        </data_table.Rows>
+    view cell(row, field) {
+      match field {
+        "tick" => <TimeLink tick={row.tick}/>
+        "is_meant" if row.is_meant => <span class="muted">"Meant"</span>
+        "is_meant" => <span class="badge danger">"Collision"</span>
+        else => "{@table.cell_text(row, field)}"
       }
     }
-  </data_table.Table>
-}
-
-view ContactCell(row: ContactRow, field: Text) {
-  match field {
-    "tick" => <TimeLink tick={row.tick}/>
-    "until" => "{row.until}"
-    "actor" => "{row.actor}"
-    "other" => "{row.other}"
-    _ if row.is_meant => <span class="muted">"Meant"</span>
-    else => <span class="badge danger">"Collision"</span>
-  }
+  </SheetTable>
 }
 
 // A time that takes the previews to that moment.
