@@ -1,4 +1,6 @@
-import test_tabs { css, open_tab, role }
+import test_tabs { BrowserTab, css, open_tab, role }
+import ./keys
+import ./rehearsal { enter }
 
 with test_tabs
 
@@ -18,4 +20,37 @@ test "a slip in a menu deletes nothing" {
   expect tab.count(role(:menu)) == 0
   tab.press("delete")
   expect tab.texts(css(".lane.disk .block")) == ["Q2 ↻ 120°"]
+}
+
+// The scene, the selection and the playhead.
+fn state(tab: BrowserTab) -> (List<Text>, Text?) {
+  (tab.texts(css(".inspector h2, .play, .clock")), tab.stored(:local, "scene"))
+}
+
+test "none of the page's keys does anything while any of its menus is open" {
+  set_time_limit(120s)
+  tab = open_tab("/")
+
+  // Each key has something to do, and the browser has typing that it could undo.
+  tab.click("Edit Q1")
+  for length in ["14", "15"] { enter(tab, "Lasts", length) }
+  tab.click("Undo")
+  tab.press("right")
+  enter(tab, "Turns by", "150")
+  before = state(tab)
+
+  menus = tab.texts(css("[aria-haspopup]"))
+  expect menus.size >= 3
+  for menu in menus {
+    // Space picks an item.
+    for command in keys.commands.filter(it => it.keys != "space") {
+      if tab.count(role(:menu)) == 0 { tab.click(css("[aria-haspopup]", text: menu)) }
+      tab.press(command.keys.replace("mod", "ctrl"))
+      expect (menu, command.keys, state(tab)) == (menu, command.keys, before)
+      expect tab.value("Turns by") == "150"
+    }
+
+    expect tab.count(role(:menu)) == 1
+    tab.press("escape")
+  }
 }
