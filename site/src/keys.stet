@@ -34,6 +34,10 @@ var listener = Listener()
 pub fn press(event: KeyEvent) {
   if is_for_the_focus(event) { return }
   chosen = @listener.press(event, commands) else return
+
+  // A slip in a menu mustn't reach the scene. The listener has to take the key even so, or the
+  // browser would answer Ctrl+Z by undoing the typing in some field.
+  if page.exists("[role=menu]") { return }
   match chosen {
     :play => playback.toggle()
     :rewind => playback.seek(0)
@@ -55,8 +59,7 @@ fn is_for_the_focus(event: KeyEvent) -> Bool {
     "ArrowLeft" | "ArrowRight" if can_scroll_sideways() => return true
     "ArrowLeft" | "ArrowRight" =>
       "input:not([type=checkbox]):focus, [role=tab]:focus, [role=menuitem]:focus"
-    // A slip while typing a piece's name mustn't delete or retime the turn.
-    else => ".front-menu:focus-within"
+    else => return false
   }
 
   not Window.find(owners, "id").is_empty()
