@@ -32,6 +32,19 @@ test "an emptied field gets its value back" {
   tab.click("Edit Q1")
   enter(tab, "Turns by", "")
   expect tab.value("Turns by") == "150" and tab.is_focused("Turns by") and tab.is_disabled("Undo")
+  expect tab.is_visible("“Turns by” takes a number from 1 to 3600.")
+}
+
+test "a key that's meant for a field changes nothing once Ctrl+Z has taken that field away" {
+  tab = open_tab("/")
+  tab.click("Edit Q1")
+  enter(tab, "Lasts", "45")
+  tab.click("Edit Ada")
+  tab.press_in("Name", "ctrl+z")
+  for key in ["backspace", "delete", "[", "]"] { tab.press(key) }
+  expect tab.value("Lasts") == "13" and tab.is_disabled("Undo")
+  tab.press("ctrl+shift+z")
+  expect times(tab) == ("0:46.0", "0:46.0")
 }
 
 type Step = write | rewrite | empty | press_enter | leave | undo | redo

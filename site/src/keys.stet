@@ -38,6 +38,9 @@ pub fn press(event: KeyEvent) {
   // A slip in a menu mustn't reach the scene. The listener has to take the key even so, or the
   // browser would answer Ctrl+Z by undoing the typing in some field.
   if page.exists("[role=menu]") { return }
+
+  // Nor must a key that's meant for a field which Undo has just taken away.
+  if chosen is :remove | :nudge(_) and page.exists("#settings-heading:focus") { return }
   match chosen {
     :play => playback.toggle()
     :rewind => playback.seek(0)
@@ -50,6 +53,12 @@ pub fn press(event: KeyEvent) {
     :undo => editor.undo()
     :redo => editor.redo()
   }
+}
+
+// What a key stands for, even in a field, where `press` leaves it alone.
+pub fn action_of(event: KeyEvent) -> Action? {
+  pressed = try shortcuts.keys_of(event)
+  commands.first_where(it => it.keys == pressed)?.id
 }
 
 // A control that has the focus keeps the keys that work it.

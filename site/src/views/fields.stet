@@ -3,6 +3,7 @@
 import icons { Icon }
 import widgets/toasts
 import ../editor
+import ../keys
 import ../rules/changes { Timing }
 import ../rules/scenery { Name, longest_name }
 import ../rules/schedule { last_tick, second, shortest_cue, tenth }
@@ -19,30 +20,74 @@ pub table Unit    | symbol: Str | size: Int | grain: Int {
 
 fn Unit.shown(self, amount: Int) -> F64 { (F64(amount) / F64(@size)).round_to(2) }
 
-pub view NumberField(label: Str, unit: Unit, amount: Int, low: Int, high: Int, on.set: Int) {
-  fn enter(typed: F64) {
-    if not (unit.shown(low) <= typed <= unit.shown(high)) {
-      return toasts.show(
-        "“{label}” takes a number from {unit.shown(low)} to {unit.shown(high)}.",
-        kind: :warning,
-      )
+// What has become of the typing in a field since it was last entered.
+type Typing = no_typing | pending | dropped
+
+// An input that shows the scene's value, except while it has typing that hasn't been entered.
+view Entry(label: Str, shown: Text, on.enter: Text, ...input) {
+  var typing = Typing.no_typing
+  live id: HtmlName = "entry-{label.replace(" ", "-")}"
+
+  // Whatever this does with the text, the field then goes back to showing the scene's value.
+  fn finish(typed: Text) {
+    if @typing != :dropped { on.enter(typed) }
+    @typing = :no_typing
+  }
+
+  fn press(event: KeyEvent, text: Str) {
+    wanted = keys.action_of(event) else return
+    if wanted is not (:undo | :redo) { return }
+    event.prevent_default()
+    event.stop_propagation()
+    if @typing == :pending or text != shown {
+      @typing = :dropped
+      return Window.report_change(@id)
     }
 
-    grains = (typed * F64(unit.size) / F64(unit.grain)).round().to_int_clamped()
-    on.set((grains * unit.grain).clamp(low, high))
+    if wanted == :undo { editor.undo() } else { editor.redo() }
+
+    // That can bring another form. If it has no such field, the focus is left on its heading.
+    Window.focus("settings-heading")
+    Window.focus(@id)
+  }
+
+  // With an `on.input`, a field would lose its entry to a press on a cue or a plan. Typing that
+  // comes to the same text has no `on.change` to end it.
+  <input
+    id={@id}
+    aria-label={label}
+    value={shown}
+    on.beforeinput={@typing = :pending}
+    on.change={finish(value)}
+    on.keyup.enter={@typing = :no_typing}
+    on.blur={@typing = :no_typing}
+    on.keydown={press(event, value)}
+    ...
+  />
+}
+
+pub view NumberField(label: Str, unit: Unit, amount: Int, low: Int, high: Int, on.set: Int) {
+  fn enter(text: Str) {
+    (least, most) = (unit.shown(low), unit.shown(high))
+    if text.to_float() is some(typed) and least <= typed <= most {
+      grains = (typed * F64(unit.size) / F64(unit.grain)).round().to_int_clamped()
+      on.set((grains * unit.grain).clamp(low, high))
+    } else {
+      toasts.show("“{label}” takes a number from {least} to {most}.", kind: :warning)
+    }
   }
 
   <label>
     {label}
     <span class="input">
-      <input
+      <Entry
         type="number"
-        aria-label={label}
+        label={label}
         min={unit.shown(low)}
         max={unit.shown(high)}
         step={unit.shown(unit.grain)}
-        value={unit.shown(amount)}
-        on.change={enter(value)}
+        shown="{unit.shown(amount)}"
+        on.enter={enter(value)}
       />
       <span>{unit.symbol}</span>
     </span>
@@ -58,7 +103,7 @@ pub view NameField(label: Str, name: Text) {
     editor.apply(:rename(wanted))
   }
 
-  <label class="whole">{label}<input value={name} on.change={enter(value)}/></label>
+  <label class="whole">{label}<Entry label={label} shown={name} on.enter={enter(value)}/></label>
 }
 
 pub view TimingFields(timing: Timing) {
@@ -113,7 +158,7 @@ pub view MeansContactField(is_ticked: Bool) {
 // The title of what's selected, and the buttons that delete it or let it go.
 pub view Heading(title: Str) {
   <header>
-    <h2>{title}</h2>
+    <h2 id="settings-heading" tabindex="-1">{title}</h2>
     <button class="ghost small" on.click={editor.apply(:remove)}>
       <Icon name={icons.trash_2}/>"Delete"
     </button>
