@@ -106,6 +106,29 @@ test "scenery that stands across an edge gets a warning" {
   expect tab.is_visible("It stands across an edge, so a turn would drag it apart.")
 }
 
+test "a doorway is warned about, and outlined, just when a post is off its floor" {
+  set_time_limit(120s)
+  tab = open_scene(drill())
+  tab.click("Edit Door")
+  for (width, out, is_across) in [
+    ("1", "2.75", false),
+    ("1", "2.8", true),
+    ("1", "2.85", true),
+    ("1", "3.1", true),
+    ("1", "3.15", false),
+    ("1", "4.75", false),
+    ("1", "4.85", true),
+    ("2", "3.05", false),
+    ("3", "2.9", true),
+  ] {
+    enter(tab, "Width", width)
+    enter(tab, "From center", out)
+    is_warned = tab.is_visible("It stands across an edge, so a turn would drag it apart.")
+    expect "{width} m at {out} m: {is_warned}" == "{width} m at {out} m: {is_across}"
+    expect tab.count(css(".straddling[data-name=Door]")) == if is_across { 2 } else { 0 }
+  }
+}
+
 const too_narrow = "It's under 0.5 m wide, so it's too narrow to line up with another doorway."
 
 test "a doorway under 0.5 m says that it can't line up with another" {
