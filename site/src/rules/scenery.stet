@@ -35,6 +35,15 @@ pub fn Piece.can_swivel(self) -> Bool { @kind is :wall | :bench }
 
 // Whether it stands partly on one floor and partly on another, where a turn would drag it apart.
 pub fn Piece.straddles_an_edge(self, rims: Rims) -> Bool {
+  // A doorway is its two posts, and no part of either may be off the floor that it goes round with.
+  claim if @kind == :doorway {
+    result == any x: Int {
+      any y: Int {
+        is_in_a_post(self, x, y) and not is_on_floor_of(@spot, rims, x, y)
+      }
+    }
+  }
+
   (nearest, farthest) = @reach()
 
   // A piece that only touches an edge mustn't be put over it by a float's last digit.
@@ -51,4 +60,16 @@ fn Piece.reach(self) -> (F64, F64) {
   (along, across) = (center.x.abs(), center.y.abs())
   nearest = max(along - half_width, 0.0).hypot(max(across - half_depth, 0.0))
   (nearest, (along + half_width).hypot(across + half_depth))
+}
+
+// A point is in halves of a millimeter from the center, with y running out through the doorway.
+spec fn is_in_a_post(doorway: Piece, x: Int, y: Int) -> Bool {
+  0 <= x.abs() - doorway.width <= 2 * 140 and (y - 2 * doorway.spot.radius).abs() <= 320
+}
+
+// A point that's on an edge is on both of its floors.
+spec fn is_on_floor_of(spot: Spot, rims: Rims, x: Int, y: Int) -> Bool {
+  (square, disk, ring) = (x * x + y * y, 4 * rims.disk * rims.disk, 4 * rims.ring * rims.ring)
+  if spot.radius <= rims.disk { return square <= disk }
+  if spot.radius <= rims.ring { disk <= square <= ring } else { ring <= square }
 }

@@ -1,4 +1,5 @@
 import ./revolve { largest_ring, narrowest_ring, smallest_disk }
+import ./samples { floor_under }
 
 test "a piece straddles an edge if any of it is on each side" {
   rims = Rims { disk: 3000, ring: 5000 }
@@ -38,7 +39,9 @@ test "a piece that's set square straddles just the edges that pass through it" (
   across: Steps,
   quarters: Quarters,
 ) {
-  swivel = if kind == :doorway { 0 } else { 90 * quarters }
+  // A doorway goes by its posts, and has its own tests below.
+  if kind == :doorway { return }
+  swivel = 90 * quarters
   piece = Piece { name: "Any", kind, spot: Spot.at(50 * out, 7), width: 300 + 50 * across, swivel }
   (nearest, farthest) = squared_reach(piece)
   for disk in 1000..=5500 by 25 {
@@ -115,4 +118,47 @@ test "a wall or a bench of any width, in any place, straddles just those edges t
 ) {
   kind: Kind = if is_wall { :wall } else { :bench }
   compare_at_every_swivel(Piece { name: "Any", kind, spot, width })
+}
+
+// The squares of the distances from the center to every point along a post's sides, in halves of a
+// millimeter. The other post is its mirror image.
+fn squares_round_a_post(doorway: Piece) -> List<Int> {
+  (inside, near) = (doorway.width, 2 * doorway.spot.radius - 320)
+  var points = List<(Int, Int)>()
+  for x in inside..=inside + 280 { points.extend([(x, near), (x, near + 640)]) }
+  for y in near..=near + 640 { points.extend([(inside, y), (inside + 280, y)]) }
+  points.map(((x, y)) => x * x + y * y)
+}
+
+test "a doorway straddles an edge just when some of a post is off its floor" (
+  spot: Spot,
+  width: Width,
+) {
+  doorway = Piece { name: "Any", kind: :doorway, spot, width }
+  squares = squares_round_a_post(doorway).sorted()
+  (least, most) = (squares[0], squares[squares.size - 1])
+  for rim in smallest_disk..=largest_ring {
+    for (disk, ring) in [(rim, largest_ring), (rim, rim + narrowest_ring), (smallest_disk, rim)] {
+      if ring > largest_ring or ring - disk < narrowest_ring { continue }
+      is_on_its_floor = match floor_under(spot, Rims { disk, ring }) {
+        :disk => most <= 4 * disk * disk
+        :ring => 4 * disk * disk <= least and most <= 4 * ring * ring
+        :stage => 4 * ring * ring <= least
+      }
+
+      expect doorway.straddles_an_edge(Rims { disk, ring }) == not is_on_its_floor
+    }
+  }
+}
+
+test "a post that only touches an edge isn't off its floor" {
+  // The outer corner is 1.8 m by 2.4 m from the center, and then the inner one is 0.7 m by 2.4 m.
+  (width, radius, disk, is_off) = each(
+    (3320, 2240, 3000, false),
+    (3321, 2240, 3000, true),
+    (1400, 2560, 2500, false),
+    (1399, 2560, 2500, true),
+  )
+  doorway = Piece { name: "Door", kind: :doorway, spot: Spot.at(radius, 37), width }
+  expect doorway.straddles_an_edge(Rims { disk, ring: 5000 }) == is_off
 }
