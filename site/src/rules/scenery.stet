@@ -1,4 +1,5 @@
 import json { Json }
+import ./bodies { post_depth, post_width }
 import ./revolve { Drive, Rims }
 import ./spot { Spot, Vector, degree, to_meters }
 
@@ -33,7 +34,7 @@ pub fn Piece.new(name: Name, kind: Kind, spot: Spot) -> Piece {
 
 pub fn Piece.can_swivel(self) -> Bool { @kind is :wall | :bench }
 
-// Whether it stands partly on one floor and partly on another, where a turn would drag it apart.
+// Whether some of it is off the floor that its middle is on, where a turn would drag it apart.
 pub fn Piece.straddles_an_edge(self, rims: Rims) -> Bool {
   // A doorway is its two posts, and no part of either may be off the floor that it goes round with.
   claim if @kind == :doorway {
@@ -44,11 +45,29 @@ pub fn Piece.straddles_an_edge(self, rims: Rims) -> Bool {
     }
   }
 
+  if @kind == :doorway { return @has_a_post_off_its_floor(rims) }
   (nearest, farthest) = @reach()
 
   // A piece that only touches an edge mustn't be put over it by a float's last digit.
   (inner, outer) = (nearest.round_to(9), farthest.round_to(9))
   Drive.all.any(drive => inner < to_meters(rims.radius(drive)) < outer)
+}
+
+// This compares squares of distances in halves of a millimeter, so a post that only touches an edge
+// is told exactly from one that's over it.
+fn Piece.has_a_post_off_its_floor(self, rims: Rims) -> Bool {
+  (inside, outside) = (Int(@width), @width + 2 * post_width)
+  (back, front) = (max(2 * @spot.radius - post_depth, 0), 2 * @spot.radius + post_depth)
+  (nearest, farthest) = (inside * inside + back * back, outside * outside + front * front)
+  (disk, ring) = (4 * rims.disk * rims.disk, 4 * rims.ring * rims.ring)
+
+  // If any point is off the floor, one of these two is.
+  prove is_in_a_post(self, inside, back) and is_in_a_post(self, outside, front)
+  match rims.floor_at(@spot.radius) {
+    :disk => farthest > disk
+    :ring => nearest < disk or farthest > ring
+    :stage => nearest < ring
+  }
 }
 
 // How near to the center it comes, and how far from it, in meters.
