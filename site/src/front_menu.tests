@@ -1,6 +1,6 @@
 import test_tabs { BrowserTab, css, open_tab, role }
 import ./encounters { piece, staged }
-import ./rehearsal { enter, open_scene, solo }
+import ./rehearsal { enter, open_scene, seek, solo }
 import ./rules/samples { steady, turning, walk }
 import ./rules/scene { Scene, most_pieces }
 import ./rules/scenery { Piece, longest_name }
@@ -98,6 +98,20 @@ test "the flags and the doorways follow a choice" {
 
   // The gate has 3.18° of play, which takes 0.35 s.
   expect rows(tab, "Doorways") == ["0:20.0 Gate and the audience 0:19.7 The end They stay in line"]
+}
+
+test "a narrow doorway that's brought to the front stays in line with the audience" {
+  set_time_limit(120s)
+  (added_at, degrees, best) = each((10, "261", "0:48.0"), (8, "166", "0:47.7"))
+  tab = open_tab("/")
+  seek(tab, added_at)
+  tab.click("Add scenery")
+  tab.click(role(:menuitem, "Doorway"))
+  enter(tab, "Width", "0.5")
+  choose(tab, "Q3", "Doorway 1")
+  expect tab.value("Turns by") == degrees
+  last = rows(tab, "Doorways").last_where(it => it.contains("Doorway 1 and the audience")) else ""
+  expect last.starts_with(best) and last.ends_with("The end They stay in line")
 }
 
 test "moving the piece afterward changes no turn, until it's chosen again" {

@@ -1,6 +1,10 @@
 import test_tabs { BrowserTab, css, role }
+import ./encounters { staged }
 import ./rehearsal { drill, enter, open_scene, place }
 import ./rules/examples
+import ./rules/samples { steady, turning }
+import ./rules/scenery { Piece }
+import ./rules/spot { Spot }
 
 with test_tabs
 
@@ -51,6 +55,18 @@ test "the doorways' moments are listed" {
     "0:25.0 Door and Gate 0:24.4 The end They stay in line",
     "0:25.0 Door and the audience 0:24.6 The end They stay in line",
   ]
+}
+
+test "a narrow doorway faces the audience for half a degree each way, and a wide one for longer" {
+  set_time_limit(120s)
+  (width, degrees, expected) = each(
+    (400, 90, "0:45.0 Hatch and the audience 0:44.5 0:45.5 1.0 s"),
+    (1000, 90, "0:45.0 Hatch and the audience 0:37.9 0:52.1 14.1 s"),
+    (400, 44, "No doorways line up. Put one on the disk or the ring, and turn it."),
+  )
+  hatch = Piece { name: "Hatch", kind: :doorway, spot: Spot.at(2000, 315), width }
+  tab = open_scene(staged([], scenery: [hatch], revolve: turning(disk: [steady(0, 90, degrees)])))
+  expect rows(tab, "Doorways") == [expected]
 }
 
 test "an empty sheet says why" {
