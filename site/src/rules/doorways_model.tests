@@ -62,7 +62,7 @@ fn Pair.miss(self, apart: Int) -> Int {
 
 fn Pair.is_in_line(self, apart: Int, width: F64) -> Bool {
   gap = gap_of(@doorway, apart)
-  other = @other else return @miss(apart) == 0 or gap.lets_through(0.0, width)
+  other = @other else return 2 * @miss(apart) <= degree or gap.lets_through(0.0, width)
   a_path_fits([gap, gap_of(other, 0)], width)
 }
 

@@ -1,6 +1,8 @@
 import ./changes { Work }
+import ./doorways
 import ./samples { DrawnRevolve, floor_under, steady, turning }
 import ./scene { Scene }
+import ./scenery { Width }
 
 // What the disk's only turn comes to, once a door that opens at this spot is chosen.
 fn chosen(degrees: Int, door: Spot) -> Int? {
@@ -84,4 +86,28 @@ test "in any scene the piece ends at the front, and choosing it again changes no
     expect after.after(:bring_to_front(0), 0) == after
     expect after.after(:set_turn(cue.what), 0) == before
   }
+}
+
+fn expect_in_line_once_chosen(revolve: Revolve, door: Piece) {
+  drive = Drive.all.first_where(it => it.floor == floor_under(door.spot, revolve.rims)) else return
+  scene = Scene { title: "Test", revolve, scenery: [door] }
+  for position, cue in revolve.turns(drive).cues {
+    after = Work { scene, selection: :turn(drive, position) }.after(:bring_to_front(0), 0).scene
+    expect doorways.find(after.revolve, after.scenery).any(it => it.is_open(cue.end()))
+  }
+}
+
+test "any doorway that's brought to the front is in line with the audience as that turn ends" (
+  drawn: DrawnRevolve,
+  spot: Spot,
+  width: Width,
+) {
+  expect_in_line_once_chosen(drawn.revolve(), Piece { name: "Door", kind: :doorway, spot, width })
+}
+
+test "so is one that stops a whole half degree to either side" {
+  spot = Spot { radius: each(0, 2000, 5000), bearing: 100_500_000 }
+  turns = [steady(0, 2, each(90, -90)), steady(2, 3, 3600)]
+  door = Piece { name: "Door", kind: :doorway, spot, width: each(300, 500, 550) }
+  expect_in_line_once_chosen(turning(disk: turns, ring: turns), door)
 }
