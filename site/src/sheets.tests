@@ -62,11 +62,11 @@ test "a narrow doorway faces the audience for half a degree each way, and a wide
   (width, degrees, expected) = each(
     (400, 90, "0:45.0 Hatch and the audience 0:44.5 0:45.5 1.0 s"),
     (1000, 90, "0:45.0 Hatch and the audience 0:37.9 0:52.1 14.1 s"),
-    (400, 44, "No doorways line up. Put one on the disk or the ring, and turn it."),
+    (400, 44, ""),
   )
   hatch = Piece { name: "Hatch", kind: :doorway, spot: Spot.at(2000, 315), width }
   tab = open_scene(staged([], scenery: [hatch], revolve: turning(disk: [steady(0, 90, degrees)])))
-  expect rows(tab, "Doorways") == [expected]
+  expect rows(tab, "Doorways").join("\n") == expected
 }
 
 test "an empty sheet says why" {

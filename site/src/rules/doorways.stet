@@ -1,6 +1,6 @@
 // Finds the moments when doorways line up. Two do while a path of shoulder width, running straight
 // out from the center, fits through both. One lines up with the audience while the path that points
-// at them fits through it, or if it's too narrow for that, as it faces them squarely.
+// at them fits through it, and also while it's within half a degree of facing them squarely.
 import ./revolve { Floor, Revolve, Rims }
 import ./scenery { Piece }
 import ./schedule { Tick }
@@ -36,7 +36,8 @@ pub fn find(revolve: Revolve, scenery: [Piece]) -> List<LineUp> {
     near = opening_of(scenery[doorway], revolve.rims)
     far = other.map(it => opening_of(scenery[it], revolve.rims)) else audience
     if near.floor == far.floor { continue }
-    for window in windows(near, far, angles) {
+    play = if other is none { max(near.play, degree / 2) } else { near.play + far.play }
+    for window in windows(near, far, play, angles) {
       found.push(LineUp {
         doorway,
         other,
@@ -82,11 +83,11 @@ fn opening_of(piece: Piece, rims: Rims) -> Opening {
   }
 }
 
-// `angles` has each floor's angle at each tick.
-fn windows(near: Opening, far: Opening, angles: [List<Int>]) -> List<Window> {
+// They're in line while their bearings are within `play`. `angles` has each floor's angle at each
+// tick.
+fn windows(near: Opening, far: Opening, play: Int, angles: [List<Int>]) -> List<Window> {
   // A doorway at the very center faces both ways.
   lap = if near.is_central or far.is_central { full_circle / 2 } else { full_circle }
-  play = near.play + far.play
   (near_angles, far_angles) = (angles[Int(near.floor)][..], angles[Int(far.floor)][..])
 
   var found = List<Window>()

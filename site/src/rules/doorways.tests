@@ -49,7 +49,7 @@ test "a doorway that's narrower than the path lines up with no other, but still 
   }
 
   expect find(revolve, [narrow])
-    == [LineUp { doorway: 0, other: none, opens: 900, best: 900, closes: 900 }]
+    == [LineUp { doorway: 0, other: none, opens: 895, best: 900, closes: 905 }]
 }
 
 test "wide doorways that a path always fits through never go out of line" {
