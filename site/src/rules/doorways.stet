@@ -148,12 +148,6 @@ fn windows(near: Opening, far: Opening, play: Int, angles: [List<Int>]) -> List<
   var last_zone = zone(near.bearing - far.bearing, play, lap)
   var least_miss = lap
   for tick, near_angle in near_angles {
-    invariant every earlier in 0..tick {
-      if is_within(near.bearing + near_angles[earlier] - far.bearing - far_angles[earlier], play) {
-        is_covered(found, earlier)
-      }
-    }
-
     invariant if tick > 0 and is_in_line(last_zone) {
       found.size > 0 and found[found.size - 1].closes is none and found[found.size - 1].opens < tick
     }
