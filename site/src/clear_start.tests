@@ -1,7 +1,7 @@
 import test_tabs { BrowserTab, css, role }
-import ./encounters { lamp_comes_round, lamp_in_the_way, walk_through }
-import ./rehearsal { enter, open_scene }
 import ./rules/examples
+import ./testing/page_steps { enter, open_scene }
+import ./testing/scenes { lamp_comes_round, lamp_in_the_way, walk_through }
 
 with test_tabs
 

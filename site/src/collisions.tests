@@ -1,12 +1,10 @@
 import json
 import test_tabs { BrowserTab, becomes_true, css, role }
-import ./encounters {
-  actor, changing_places, piece, staged, lamp_comes_round, side_by_side, taking_a_seat,
-}
-import ./rehearsal { open_scene }
-import ./rules/samples { steady, turning, walk, hold }
 import ./rules/scene { Actor, Scene }
 import ./rules/spot { Spot }
+import ./testing/builders { actor, hold, piece, staged, steady, turning, walk }
+import ./testing/page_steps { open_scene }
+import ./testing/scenes { changing_places, lamp_comes_round, side_by_side, taking_a_seat }
 
 with test_tabs
 

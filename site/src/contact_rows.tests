@@ -1,13 +1,12 @@
 // The rows of the sheet of collisions, in cases that were worked out by hand.
-import ./encounters {
-  actor, changing_places, lamp_comes_round, piece, side_by_side, staged, taking_a_seat, ticked,
-  walk_through,
-}
-import ./rules/samples { contacts_in, hold, steady, turning, walk }
 import ./rules/scene { Actor, Scene }
 import ./rules/scenery { Piece }
 import ./rules/spot { Spot }
 import ./sheet_rows
+import ./testing/builders { actor, contacts_in, hold, piece, staged, steady, ticked, turning, walk }
+import ./testing/scenes {
+  changing_places, lamp_comes_round, side_by_side, taking_a_seat, walk_through,
+}
 import ./words
 
 fn rows(scene: Scene) -> List<Text> {

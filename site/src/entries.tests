@@ -1,6 +1,6 @@
 import test_tabs { BrowserTab, css, open_tab }
-import ./rehearsal { enter, open_scene }
 import ./rules/examples
+import ./testing/page_steps { enter, open_scene }
 
 with test_tabs
 

@@ -1,10 +1,11 @@
 import test_tabs { BrowserTab, css, role }
-import ./rehearsal { drill, enter, open_scene, seek, solo }
 import ./rules/route { Move }
-import ./rules/samples { steady, turning, walk }
 import ./rules/scene { Actor, Scene }
 import ./rules/schedule { Cue, Schedule }
 import ./rules/spot { Spot }
+import ./testing/builders { solo, steady, turning, walk }
+import ./testing/page_steps { enter, open_scene, seek }
+import ./testing/scenes { drill }
 
 with test_tabs
 

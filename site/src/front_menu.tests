@@ -1,12 +1,11 @@
 import test_tabs { BrowserTab, css, open_tab, role }
-import ./encounters { piece, staged }
-import ./rehearsal { enter, open_scene, seek, solo }
-import ./rules/samples { steady, turning, walk }
 import ./rules/scene { Scene, most_pieces }
 import ./rules/scenery { Piece, longest_name }
 import ./rules/schedule { Cue }
 import ./rules/spot { Spot }
 import ./rules/turn { Turn }
+import ./testing/builders { piece, solo, staged, steady, turning, walk }
+import ./testing/page_steps { enter, open_scene, seek }
 
 with test_tabs
 

@@ -1,7 +1,8 @@
 import test_tabs { css }
-import ./rehearsal { drill, enter, open_scene, place, seek }
 import ./rules/scenery { Kind, Piece, narrowest }
 import ./rules/spot { Spot }
+import ./testing/page_steps { enter, open_scene, place, seek }
+import ./testing/scenes { drill }
 
 with test_tabs
 

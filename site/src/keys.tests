@@ -1,7 +1,8 @@
 import test_tabs { BrowserTab, becomes_true, css, open_tab, role }
-import ./rehearsal { drill, open_scene, place }
-import ./rules/samples { steady, turning }
 import ./rules/scene { Scene }
+import ./testing/builders { steady, turning }
+import ./testing/page_steps { open_scene, place }
+import ./testing/scenes { drill }
 
 with test_tabs
 

@@ -1,8 +1,8 @@
 import test_tabs { BrowserTab, css }
-import ./encounters { actor, changing_places, staged }
-import ./rehearsal { open_scene, seek }
-import ./rules/samples { steady, turning }
 import ./rules/scenery { longest_name }
+import ./testing/builders { actor, staged, steady, turning }
+import ./testing/page_steps { open_scene, seek }
+import ./testing/scenes { changing_places }
 
 with test_tabs
 

@@ -1,11 +1,11 @@
 import test_tabs { css, open_tab, role, wait }
-import ./rehearsal { enter, open_scene }
 import ./rules/revolve { Floor }
-import ./rules/samples { hold, steady, turning, walk }
 import ./rules/scene { Actor, Costume, Scene, most_pieces }
 import ./rules/scenery { Kind, Piece }
 import ./rules/schedule { Schedule }
 import ./rules/spot { Spot }
+import ./testing/builders { hold, steady, turning, walk }
+import ./testing/page_steps { enter, open_scene }
 
 with test_tabs
 

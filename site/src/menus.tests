@@ -1,6 +1,6 @@
 import test_tabs { BrowserTab, css, open_tab, role }
 import ./keys
-import ./rehearsal { enter }
+import ./testing/page_steps { enter }
 
 with test_tabs
 

@@ -1,7 +1,8 @@
 import test_tabs { BrowserTab, css }
-import ./rehearsal { drill, enter, open_scene }
 import ./rules/scenery { Piece, longest_name }
 import ./rules/spot { Spot }
+import ./testing/page_steps { enter, open_scene }
+import ./testing/scenes { drill }
 
 with test_tabs
 

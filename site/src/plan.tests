@@ -1,5 +1,6 @@
 import test_tabs { BrowserTab, css }
-import ./rehearsal { drill, open_scene, place, seek }
+import ./testing/page_steps { open_scene, place, seek }
+import ./testing/scenes { drill }
 
 with test_tabs
 

@@ -1,9 +1,10 @@
 // A start that's typed in can take a cue past others in its lane.
 import test_tabs { BrowserTab, css }
-import ./rehearsal { drill, enter, open_scene, seek }
-import ./rules/samples { hold, steady, turning }
 import ./rules/scene { Scene }
 import ./rules/schedule { Schedule }
+import ./testing/builders { hold, steady, turning }
+import ./testing/page_steps { enter, open_scene, seek }
+import ./testing/scenes { drill }
 
 with test_tabs
 

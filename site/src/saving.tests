@@ -1,5 +1,6 @@
 import test_tabs { css, open_tab, wait }
-import ./rehearsal { drill, enter, open_scene }
+import ./testing/page_steps { enter, open_scene }
+import ./testing/scenes { drill }
 
 with test_tabs
 

@@ -1,10 +1,10 @@
 import test_tabs { BrowserTab, css, role }
-import ./encounters { staged }
-import ./rehearsal { drill, enter, open_scene, place }
 import ./rules/examples
-import ./rules/samples { steady, turning }
 import ./rules/scenery { Piece }
 import ./rules/spot { Spot }
+import ./testing/builders { staged, steady, turning }
+import ./testing/page_steps { enter, open_scene, place }
+import ./testing/scenes { drill }
 
 with test_tabs
 

@@ -1,5 +1,6 @@
 import test_tabs { css }
-import ./rehearsal { drill, enter, open_scene, place }
+import ./testing/page_steps { enter, open_scene, place }
+import ./testing/scenes { drill }
 
 with test_tabs
 

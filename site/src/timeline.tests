@@ -1,7 +1,8 @@
 import json
 import test_tabs { BrowserTab, css }
-import ./rehearsal { drill, enter, open_scene, place, seek }
-import ./rules/samples { steady }
+import ./testing/builders { steady }
+import ./testing/page_steps { enter, open_scene, place, seek }
+import ./testing/scenes { drill }
 
 with test_tabs
 

@@ -1,9 +1,9 @@
 import test_tabs { BrowserTab, css, role }
-import ./rehearsal { enter, open_scene, solo }
-import ./rules/samples { hold, steady, turning, walk }
 import ./rules/scene { Actor, Scene }
 import ./rules/schedule { Schedule }
 import ./rules/spot { Spot }
+import ./testing/builders { hold, solo, steady, turning, walk }
+import ./testing/page_steps { enter, open_scene }
 
 with test_tabs
 

@@ -1,8 +1,8 @@
 import json
+import ../testing/builders { steady, turning }
 import ./additions { NoRoom }
 import ./examples
 import ./route { Route }
-import ./samples { steady, turning }
 
 // The disk goes clockwise at 9° a second, for 40 s.
 fn after_all(changes: [Change], now: Tick) -> Work {

@@ -1,4 +1,4 @@
-import ./samples { hold }
+import ../testing/builders { actor, hold }
 
 test "a move has the collisions that are under way at its very start or end, and none just outside" {
   (start, end, is_named) = each<(Tick, Tick?, Bool)>(

@@ -1,11 +1,12 @@
 // Contacts, found by asking where everyone is at each tick in turn. It shares no code with
 // contacts.stet or tracks.stet, and must be kept apart from them.
+import ../testing/builders { actor, contacts_in, piece, steady, turning, walk }
+import ../testing/drawn { DrawnScene }
 import ./bodies_model { overlaps_actor, overlaps_piece }
 import ./contacts { Contact, Pair, Party, Spell }
-import ./route { Move, Route }
-import ./samples { DrawnCues, DrawnRevolve, contacts_in, steady, turning, walk }
+import ./route { Route }
 import ./scene { Actor, Scene }
-import ./scenery { Kind, Piece, Swivel, Width }
+import ./scenery { Piece }
 import ./schedule { Schedule, Tick, last_tick }
 import ./spot { Spot }
 
@@ -53,33 +54,6 @@ pub fn modeled(scene: Scene, last: Tick) -> List<Contact> {
   }
 
   found
-}
-
-data DrawnPiece { kind: Kind, spot: Spot, width: Width, swivel: Swivel }
-data DrawnActor { opening: Spot, moves: DrawnCues<Move>, means_contact: Bool }
-
-pub data DrawnScene { revolve: DrawnRevolve, scenery: List<DrawnPiece>, actors: List<DrawnActor> }
-  where scenery.size <= 3 and actors.size <= 3
-
-pub fn DrawnScene.scene(self) -> Scene {
-  Scene {
-    title: "Drawn",
-    revolve: @revolve.revolve(),
-    scenery: @scenery.map(it => Piece {
-      name: "Piece",
-      kind: it.kind,
-      spot: it.spot,
-      width: it.width,
-      swivel: if it.kind == :doorway { 0 } else { it.swivel },
-    }),
-    actors: @actors.map(it => Actor {
-      name: "Actor",
-      costume: :sky,
-      opening: it.opening,
-      moves: it.moves.schedule(),
-      means_contact: it.means_contact,
-    }),
-  }
 }
 
 test "the contacts are the model's, in its order, in drawn scenes" (drawn: DrawnScene) {

@@ -1,6 +1,6 @@
+import ../testing/builders { hold, route_of, steady, turning, walk }
 import ./revolve { Rims, narrowest_ring }
 import ./route { Move }
-import ./samples { hold, route_of, steady, turning, walk }
 import ./schedule { Cue, shortest_cue }
 import ./spot { Spot, stage_radius }
 

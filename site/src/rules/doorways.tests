@@ -1,4 +1,4 @@
-import ./samples { steady, turning }
+import ../testing/builders { steady, turning }
 
 fn doorway(radius: Int, degrees: Int) -> Piece { Piece("Door", :doorway, Spot.at(radius, degrees)) }
 

@@ -1,8 +1,9 @@
 // README.md's rule for doorways, worked out from where their posts stand. It shares no geometry
 // with doorways.stet, and must be kept apart from it.
-import ./doorways { LineUp }
+import ../testing/builders { floor_under, steady, turning }
+import ../testing/drawn { DrawnRevolve }
+import ./doorways
 import ./revolve { Revolve }
-import ./samples { DrawnRevolve, floor_under, steady, turning }
 import ./scenery { Piece, Width }
 import ./schedule { Tick, last_tick }
 import ./spot { Spot, degree }

@@ -1,6 +1,6 @@
 import json
+import ../testing/builders { cast_of, contacts_in }
 import ./blocking { Blocking }
-import ./samples { cast_of, contacts_in }
 
 test "the examples read back as they were saved, and their scenery is clear of the edges" {
   for scene in all() {

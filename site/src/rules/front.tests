@@ -1,6 +1,7 @@
+import ../testing/builders { floor_under, steady, turning }
+import ../testing/drawn { DrawnRevolve }
 import ./changes { Work }
 import ./doorways
-import ./samples { DrawnRevolve, floor_under, steady, turning }
 import ./scene { Scene }
 import ./scenery { Width }
 

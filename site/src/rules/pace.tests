@@ -1,6 +1,6 @@
+import ../testing/builders { hold, route_of, steady, turning, walk }
 import ./crossings
 import ./route { Move }
-import ./samples { hold, route_of, steady, turning, walk }
 import ./schedule { Cue }
 import ./spot { Spot }
 import ./turn { Turn }

@@ -1,10 +1,11 @@
 // Walking speeds, measured at every tick by watching the actor's footprint move over the floor. It
 // shares no sums with pace.stet, and must be kept apart from it.
+import ../testing/builders { floor_under, hold, steady, turning, walk }
+import ../testing/drawn { DrawnCues, DrawnRevolve }
 import ./blocking { Blocking }
 import ./pace
 import ./revolve { Floor, Revolve }
 import ./route { Leg, Move }
-import ./samples { DrawnCues, DrawnRevolve, floor_under, hold, steady, turning, walk }
 import ./scene { Actor }
 import ./schedule { Cue, Schedule, Tick }
 import ./spot { Spot }

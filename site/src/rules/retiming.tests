@@ -1,11 +1,13 @@
-import ../encounters { actor, lamp_in_the_way, piece, ticked }
 import ../sheet_rows
+import ../testing/builders {
+  actor, cast_of, contacts_in, hold, piece, steady, ticked, turning, walk,
+}
+import ../testing/drawn { DrawnCues, DrawnRevolve, DrawnScene }
+import ../testing/scenes { lamp_in_the_way }
 import ./changes { Change }
 import ./contacts { Party }
-import ./contacts_model { DrawnScene }
 import ./crossings { Limit }
 import ./revolve { Floor }
-import ./samples { DrawnCues, DrawnRevolve, cast_of, contacts_in, hold, steady, turning, walk }
 import ./scene { Scene }
 import ./spot { Spot }
 

@@ -1,4 +1,4 @@
-import ./samples { hold, route_of, steady, turning, walk }
+import ../testing/builders { hold, route_of, steady, turning, walk }
 
 // The disk goes clockwise at 9° a second, and the ring the other way at 3°.
 fn opposed() -> Revolve {

@@ -1,5 +1,5 @@
+import ../testing/builders { floor_under }
 import ./revolve { largest_ring, narrowest_ring, smallest_disk }
-import ./samples { floor_under }
 
 test "a piece straddles an edge if any of it is on each side" {
   rims = Rims { disk: 3000, ring: 5000 }

@@ -1,6 +1,6 @@
+import ../testing/builders { hold, steady, turning, walk }
 import ./revolve { Revolve }
 import ./route { Move }
-import ./samples { hold, steady, turning, walk }
 import ./scene { Actor }
 import ./schedule { Cue, Schedule }
 import ./spot { Spot }

@@ -1,5 +1,5 @@
+import ../testing/drawn { DrawnCues, DrawnRevolve }
 import ./route { Move }
-import ./samples { DrawnCues, DrawnRevolve }
 import ./spot { Spot }
 
 test "a track has what the route and the revolve give for each tick, and after the last cue" (
