@@ -1,10 +1,10 @@
 import test_tabs { css, open_tab, role, wait }
 import ./rules/revolve { Floor }
-import ./rules/scene { Actor, Costume, Scene, most_pieces }
+import ./rules/scene { Costume, Scene, most_pieces }
 import ./rules/scenery { Kind, Piece }
 import ./rules/schedule { Schedule }
 import ./rules/spot { Spot }
-import ./testing/builders { hold, steady, turning, walk }
+import ./testing/builders { actor, hold, staged, steady, turning, walk }
 import ./testing/page_steps { enter, open_scene }
 
 with test_tabs
@@ -23,15 +23,10 @@ fn largest() -> Scene {
       walk(30 * i, 30 * i + 10, Floor.all[i % 3], mark)
     })
 
-    Actor {
-      name: costume.name,
-      costume,
-      opening: Spot.at(6000, 0),
-      moves: Schedule.in_order(walks),
-    }
+    actor(costume.name, 6000, 0, walks)
   })
 
-  Scene { title: "Largest", revolve: turning(disk: disk, ring: ring), scenery, actors }
+  staged(actors, scenery: scenery, revolve: turning(disk: disk, ring: ring))
 }
 
 test "the largest scene plays, and can be edited" {

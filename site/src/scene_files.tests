@@ -1,9 +1,9 @@
 import json
-import ./rules/blocking { Blocking }
 import ./rules/contacts
 import ./rules/doorways
 import ./rules/operator
 import ./sheet_rows
+import ./testing/builders { cast_of }
 
 // People have kept files like this one, so it's written out and not made by today's code.
 const sample = """
@@ -21,7 +21,7 @@ const sample = """
 // How many rows each sheet has.
 fn rows_from(text: Str) -> List<Int>? {
   scene = try json.try_decode<Scene>(text)
-  cast = scene.actors.map(it => Blocking(it, scene.revolve, scene.limit))
+  cast = cast_of(scene)
   found = contacts.find(scene.revolve, cast, scene.scenery)
   [
     operator.calls(scene.revolve).map(it => sheet_rows.cue_row(it, scene.revolve)).size,

@@ -1,26 +1,15 @@
 import test_tabs { BrowserTab, css, role }
-import ./rules/scene { Actor, Scene }
-import ./rules/schedule { Schedule }
+import ./rules/scene { Scene }
 import ./rules/spot { Spot }
-import ./testing/builders { hold, solo, steady, turning, walk }
+import ./testing/builders { actor, hold, solo, staged, steady, turning, walk }
 import ./testing/page_steps { enter, open_scene }
 
 with test_tabs
 
 // The disk turns 180° in the first 10 s. Hal opens near its edge, and holds for part of that time.
 fn astride(radius: Int, ring_degrees: Int = -180) -> Scene {
-  Scene {
-    title: "Astride",
-    revolve: turning(disk: [steady(0, 10, 180)], ring: [steady(0, 10, ring_degrees)]),
-    actors: [
-      Actor {
-        name: "Hal",
-        costume: :lime,
-        opening: Spot.at(radius, 0),
-        moves: Schedule.in_order([hold(2, 6, :stage)]),
-      },
-    ],
-  }
+  revolve = turning(disk: [steady(0, 10, 180)], ring: [steady(0, 10, ring_degrees)])
+  staged([actor("Hal", radius, 0, [hold(2, 6, :stage)])], revolve: revolve)
 }
 
 fn warnings(tab: BrowserTab) -> List<Text> {
@@ -63,10 +52,9 @@ test "someone who stops just short of a moving edge is warned from when they arr
 // Hal and Ivy are on the disk's edge as the scene opens, and Wyn steps just onto the ring at 3.8 s.
 // The ring carries Ivy into Hal as he holds.
 fn crowded() -> Scene {
-  var scene = astride(3000)
-  scene.actors.push(Actor { name: "Ivy", costume: :sky, opening: Spot.at(3100, 90) })
-  scene.actors.insert(1, solo(turning(), [walk(2, 4, :stage, Spot.at(4900, 0))]).actors[0])
-  scene
+  scene = astride(3000)
+  others = [actor("Wyn", 6000, 0, [walk(2, 4, :stage, Spot.at(4900, 0))]), actor("Ivy", 3100, 90)]
+  staged(scene.actors + others, revolve: scene.revolve)
 }
 
 test "each press of the count goes to the next warning, and selects its actor" {

@@ -1,12 +1,12 @@
 import json
-import ../testing/builders { steady, turning }
+import ../testing/builders { staged, steady, turning }
 import ./additions { NoRoom }
 import ./examples
 import ./route { Route }
 
 // The disk goes clockwise at 9° a second, for 40 s.
 fn after_all(changes: [Change], now: Tick) -> Work {
-  var work = Work { scene: Scene { title: "Test", revolve: turning(disk: [steady(0, 40, 360)]) } }
+  var work = Work { scene: staged([], revolve: turning(disk: [steady(0, 40, 360)])) }
   for change in changes { work = work.after(change, now) }
   work
 }

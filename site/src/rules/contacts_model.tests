@@ -1,13 +1,13 @@
 // Contacts, found by asking where everyone is at each tick in turn. It shares no code with
 // contacts.stet or tracks.stet, and must be kept apart from them.
-import ../testing/builders { actor, contacts_in, piece, steady, turning, walk }
+import ../testing/builders { actor, contacts_in, piece, staged, steady, turning, walk }
 import ../testing/drawn { DrawnScene }
 import ./bodies_model { overlaps_actor, overlaps_piece }
 import ./contacts { Contact, Pair, Party, Spell }
 import ./route { Route }
 import ./scene { Actor, Scene }
 import ./scenery { Piece }
-import ./schedule { Schedule, Tick, last_tick }
+import ./schedule { Tick, last_tick }
 import ./spot { Spot }
 
 fn is_ticked_at(actor: Actor, tick: Tick) -> Bool {
@@ -62,22 +62,12 @@ test "the contacts are the model's, in its order, in drawn scenes" (drawn: Drawn
 
 test "the contacts are the model's over ten minutes, up to the very last tick" {
   set_time_limit(120s)
-  ann = Actor {
-    name: "Ann",
-    costume: :sky,
-    opening: Spot.at(4000, 0),
-    moves: Schedule.in_order([
-      walk(0, 599, :stage, Spot.at(3900, 10)), walk(599, 600, :stage, Spot.at(5510, 0)),
-    ]),
-  }
-
-  scene = Scene {
-    title: "Long",
-    revolve: turning(ring: [steady(0, 300, 3600), steady(300, 590, -3000)]),
+  moves = [walk(0, 599, :stage, Spot.at(3900, 10)), walk(599, 600, :stage, Spot.at(5510, 0))]
+  scene = staged(
+    [actor("Ann", 4000, 0, moves), actor("Bob", 6000, 0)],
     scenery: [Piece("Gate", :doorway, Spot.at(4100, 90))],
-    actors: [ann, Actor { name: "Bob", costume: :lime, opening: Spot.at(6000, 0) }],
-  }
-
+    revolve: turning(ring: [steady(0, 300, 3600), steady(300, 590, -3000)]),
+  )
   found = contacts_in(scene)
   expect found == modeled(scene, last_tick)
   expect found.size > 30 and found.last()?.spell == Spell { start: last_tick, end: none }

@@ -1,6 +1,5 @@
 import json
 import ../testing/builders { cast_of, contacts_in }
-import ./blocking { Blocking }
 
 test "the examples read back as they were saved, and their scenery is clear of the edges" {
   for scene in all() {
@@ -10,8 +9,7 @@ test "the examples read back as they were saved, and their scenery is clear of t
 }
 
 test "the first scene has one flagged step to learn from" {
-  scene = night_visitor()
-  expect scene.actors.map(it => Blocking(it, scene.revolve, scene.limit).flag_count()) == [0, 0, 1]
+  expect cast_of(night_visitor()).map(it => it.flag_count()) == [0, 0, 1]
 }
 
 test "nobody touches anything in any example" {

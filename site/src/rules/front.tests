@@ -1,14 +1,13 @@
-import ../testing/builders { floor_under, steady, turning }
+import ../testing/builders { floor_under, staged, steady, turning }
 import ../testing/drawn { DrawnRevolve }
 import ./changes { Work }
 import ./doorways
-import ./scene { Scene }
 import ./scenery { Width }
 
 // What the disk's only turn comes to, once a door that opens at this spot is chosen.
 fn chosen(degrees: Int, door: Spot) -> Int? {
   revolve = turning(disk: [steady(0, 20, degrees)])
-  scene = Scene { title: "Test", revolve, scenery: [Piece("Door", :doorway, door)] }
+  scene = staged([], scenery: [Piece("Door", :doorway, door)], revolve: revolve)
   work = Work { scene, selection: :turn(:disk, 0) }.after(:bring_to_front(0), 0)
   work.turn().map(it => it.what.direction.sign * it.what.degrees)
 }
@@ -67,7 +66,7 @@ test "in any scene the piece ends at the front, and choosing it again changes no
   spot: Spot,
   drive: Drive,
 ) {
-  scene = Scene { title: "Test", revolve: drawn.revolve(), scenery: [Piece("Lamp", :lamp, spot)] }
+  scene = staged([], scenery: [Piece("Lamp", :lamp, spot)], revolve: drawn.revolve())
   for position, cue in scene.revolve.turns(drive).cues {
     before = Work { scene, selection: :turn(drive, position) }
     after = before.after(:bring_to_front(0), 0)
@@ -91,7 +90,7 @@ test "in any scene the piece ends at the front, and choosing it again changes no
 
 fn expect_in_line_once_chosen(revolve: Revolve, door: Piece) {
   drive = Drive.all.first_where(it => it.floor == floor_under(door.spot, revolve.rims)) else return
-  scene = Scene { title: "Test", revolve, scenery: [door] }
+  scene = staged([], scenery: [door], revolve: revolve)
   for position, cue in revolve.turns(drive).cues {
     after = Work { scene, selection: :turn(drive, position) }.after(:bring_to_front(0), 0).scene
     expect doorways.find(after.revolve, after.scenery).any(it => it.is_open(cue.end()))

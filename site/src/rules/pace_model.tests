@@ -1,13 +1,12 @@
 // Walking speeds, measured at every tick by watching the actor's footprint move over the floor. It
 // shares no sums with pace.stet, and must be kept apart from it.
-import ../testing/builders { floor_under, hold, steady, turning, walk }
+import ../testing/builders { actor_at, floor_under, hold, steady, turning, walk }
 import ../testing/drawn { DrawnCues, DrawnRevolve }
 import ./blocking { Blocking }
 import ./pace
 import ./revolve { Floor, Revolve }
 import ./route { Leg, Move }
-import ./scene { Actor }
-import ./schedule { Cue, Schedule, Tick }
+import ./schedule { Cue, Tick }
 import ./spot { Spot }
 import ./turn { Turn }
 
@@ -41,8 +40,8 @@ fn speed(revolve: Revolve, leg: Leg, floor: Floor, tick: Tick) -> F64 {
 // A tenth of the last digit that the sheet prints.
 const tolerance = 0.001
 
-fn compare(revolve: Revolve, opening: Spot, moves: Schedule<Move>) {
-  blocking = Blocking(Actor { name: "Ann", costume: :sky, opening, moves }, revolve, 50)
+fn compare(revolve: Revolve, opening: Spot, moves: [Cue<Move>]) {
+  blocking = Blocking(actor_at("Ann", opening, moves), revolve, 50)
   for move, leg in blocking.route.legs {
     var reached = leg.start
     for stretch in blocking.stretches[move] {
@@ -81,7 +80,7 @@ test "the sheet's speeds are those of the actor's footprints, in drawn scenes" (
   opening: Spot,
   moves: DrawnCues<Move>,
 ) {
-  compare(drawn.revolve(), opening, moves.schedule())
+  compare(drawn.revolve(), opening, moves.schedule().cues)
 }
 
 test "the sheet's speeds are those of the actor's footprints, at the extremes of gentleness" {
@@ -92,9 +91,7 @@ test "the sheet's speeds are those of the actor's footprints, at the extremes of
       for length in [50, 70, 130, 400] {
         turn = Turn { direction: :clockwise, degrees: 30, ease_in, ease_out }
         revolve = turning(disk: [Cue { start: 10, length, what: turn }])
-        for move in moves {
-          compare(revolve, Spot.at(3000, 0), Schedule.in_order([move]))
-        }
+        for move in moves { compare(revolve, Spot.at(3000, 0), [move]) }
       }
     }
   }
@@ -103,5 +100,5 @@ test "the sheet's speeds are those of the actor's footprints, at the extremes of
 test "the sheet's speeds are those of the actor's footprints, over the longest walk" {
   set_time_limit(120s)
   revolve = turning(disk: [steady(0, 600, 3600)], ring: [steady(0, 90, 7), steady(300, 600, -3600)])
-  compare(revolve, Spot.at(6500, 0), Schedule.in_order([walk(0, 600, :ring, Spot.at(4000, 170))]))
+  compare(revolve, Spot.at(6500, 0), [walk(0, 600, :ring, Spot.at(4000, 170))])
 }

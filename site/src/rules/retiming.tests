@@ -1,6 +1,6 @@
 import ../sheet_rows
 import ../testing/builders {
-  actor, cast_of, contacts_in, hold, piece, steady, ticked, turning, walk,
+  actor, actor_at, cast_of, contacts_in, hold, piece, staged, steady, ticked, turning, walk,
 }
 import ../testing/drawn { DrawnCues, DrawnRevolve, DrawnScene }
 import ../testing/scenes { lamp_in_the_way }
@@ -10,10 +10,6 @@ import ./crossings { Limit }
 import ./revolve { Floor }
 import ./scene { Scene }
 import ./spot { Spot }
-
-fn ann(opening: Spot, moves: Schedule<Move>) -> Actor {
-  Actor { name: "Ann", costume: :sky, opening, moves }
-}
 
 fn blocking_of(scene: Scene) -> Blocking { Blocking(scene.actors[0], scene.revolve, scene.limit) }
 
@@ -91,13 +87,7 @@ test "the search gives the nearest good half second, and the later of two that t
   // This walk makes sure that there are edges to cross.
   var moves = others.schedule()
   _ = moves.add(walk(sets_off % 8, sets_off % 8 + 2, frame, Spot.at(0, 0)))
-  scene = Scene {
-    title: "Drawn",
-    revolve: drawn.revolve(),
-    limit,
-    actors: [ann(Spot.at(6500, 0), moves)],
-  }
-
+  scene = Scene { ..staged([actor("Ann", 6500, 0, moves.cues)], revolve: drawn.revolve()), limit }
   for move in Set.of(blocking.flags([blocking_of(scene)]).map(it => it.move)) {
     expect clear_start(cast_of(scene), [], 0, move) == nearest_good_start(scene, move)
   }
@@ -167,9 +157,11 @@ test "the search reaches a minute either way, and right up to the next move" {
     (4100, 30050, 300, none),
   )
   revolve = turning(ring: [Cue { ..steady(0, 1, 3600), start: from, length: until - from }])
-  moves =
-    Schedule.in_order([walk(100, 102, :stage, Spot.at(4000, 0)), hold(next_move, 400, :stage)])
-  expect clear_start([Blocking(ann(Spot.at(6000, 0), moves), revolve, 50)], [], 0, 0) == start
+  ann = actor("Ann", 6000, 0, [
+    walk(100, 102, :stage, Spot.at(4000, 0)),
+    hold(next_move, 400, :stage),
+  ])
+  expect start_for(staged([ann], revolve: revolve)) == start
 }
 
 test "a move that was too fast already doesn't stand in the way of a start" {
@@ -181,11 +173,7 @@ test "a move that was too fast already doesn't stand in the way of a start" {
     [walk(9, 11, :stage, Spot.at(4000, 0)), walk(30, 31, :stage, Spot.at(4000, 270))]
   }
 
-  before = Blocking(
-    ann(Spot.at(6000, 0), Schedule.in_order(moves)),
-    turning(ring: [steady(0, 20, 180)]),
-    50,
-  )
+  before = Blocking(actor("Ann", 6000, 0, moves), turning(ring: [steady(0, 20, 180)]), 50)
   expect is_too_fast(before.stretches[moves.size - 1])
   expect clear_start([before], [], 0, 0) == if moves.size == 1 { 2050 } else { 1950 }
 }
@@ -196,12 +184,12 @@ test "a start that's found gives no other move more flags than it had" (
   moves: DrawnCues<Move>,
   limit: Limit,
 ) {
-  before = Blocking(ann(opening, moves.schedule()), drawn.revolve(), limit)
+  before = Blocking(actor_at("Ann", opening, moves.schedule().cues), drawn.revolve(), limit)
   for move, cue in before.actor.moves.cues {
     start = clear_start([before], [], 0, move) else continue
     var retimed = copy before.actor.moves
     _ = retimed.replace(move, Cue { ..cue, start })
-    after = Blocking(ann(opening, retimed), drawn.revolve(), limit)
+    after = Blocking(actor_at("Ann", opening, retimed.cues), drawn.revolve(), limit)
     for other in 0..retimed.cues.size {
       expect after.crossings_in(other).count(it => it.is_flagged)
         <= before.crossings_in(other).count(it => it.is_flagged)

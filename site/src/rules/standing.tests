@@ -1,18 +1,11 @@
-import ../testing/builders { hold, steady, turning, walk }
+import ../testing/builders { actor, hold, steady, turning, walk }
 import ./revolve { Revolve }
 import ./route { Move }
-import ./scene { Actor }
-import ./schedule { Cue, Schedule }
+import ./schedule { Cue }
 import ./spot { Spot }
 
 fn spells(revolve: Revolve, radius: Int, moves: [Cue<Move>] = []) -> List<(Drive, Int, Int, Int)> {
-  ann = Actor {
-    name: "Ann",
-    costume: :sky,
-    opening: Spot.at(radius, 0),
-    moves: Schedule.in_order(moves),
-  }
-
+  ann = actor("Ann", radius, 0, moves)
   warnings([Blocking(ann, revolve, 50)]).map(it => (it.edge, Int(it.start), Int(it.end), it.speed))
 }
 

@@ -33,7 +33,11 @@ pub fn turning(disk: [Cue<Turn>] = [], ring: [Cue<Turn>] = []) -> Revolve {
 }
 
 pub fn actor(name: Name, radius: Int, degrees: Int, moves: [Cue<Move>] = []) -> Actor {
-  Actor { name, costume: :sky, opening: Spot.at(radius, degrees), moves: Schedule.in_order(moves) }
+  actor_at(name, Spot.at(radius, degrees), moves)
+}
+
+pub fn actor_at(name: Name, opening: Spot, moves: [Cue<Move>]) -> Actor {
+  Actor { name, costume: :sky, opening, moves: Schedule.in_order(moves) }
 }
 
 pub fn piece(kind: Kind, width: Width, radius: Int, degrees: Int) -> Piece {
@@ -47,16 +51,9 @@ pub fn staged(actors: [Actor], scenery: [Piece] = [], revolve: Revolve = Revolve
   scene
 }
 
-// Wyn is alone, and opens 6 m out at the front. The limit is 0.5 m/s.
+// Wyn is alone, and opens 6 m out at the front.
 pub fn solo(revolve: Revolve, moves: [Cue<Move>]) -> Scene {
-  wyn = Actor {
-    name: "Wyn",
-    costume: :orchid,
-    opening: Spot.at(6000, 0),
-    moves: Schedule.in_order(moves),
-  }
-
-  Scene { title: "Solo", revolve, actors: [wyn] }
+  staged([actor("Wyn", 6000, 0, moves)], revolve: revolve)
 }
 
 pub fn route_of(revolve: Revolve, opening: Spot, moves: [Cue<Move>]) -> Route {

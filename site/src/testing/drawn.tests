@@ -6,6 +6,7 @@ import ../rules/scenery { Kind, Piece, Swivel, Width }
 import ../rules/schedule { Cue, Schedule, second, shortest_cue }
 import ../rules/spot { Spot }
 import ../rules/turn { Turn }
+import ./builders { actor_at, staged }
 
 // Drawn cues are brief, so that they overlap those of other floors, and so that a plain model can
 // afford to look at every tick. A file can put them on any tick, and not only on tenths.
@@ -37,22 +38,18 @@ pub data DrawnScene { revolve: DrawnRevolve, scenery: List<DrawnPiece>, actors: 
   where scenery.size <= 3 and actors.size <= 3
 
 pub fn DrawnScene.scene(self) -> Scene {
-  Scene {
-    title: "Drawn",
-    revolve: @revolve.revolve(),
-    scenery: @scenery.map(it => Piece {
-      name: "Piece",
-      kind: it.kind,
-      spot: it.spot,
-      width: it.width,
-      swivel: if it.kind == :doorway { 0 } else { it.swivel },
-    }),
-    actors: @actors.map(it => Actor {
-      name: "Actor",
-      costume: :sky,
-      opening: it.opening,
-      moves: it.moves.schedule(),
-      means_contact: it.means_contact,
-    }),
-  }
+  scenery = @scenery.map(it => Piece {
+    name: "Piece",
+    kind: it.kind,
+    spot: it.spot,
+    width: it.width,
+    swivel: if it.kind == :doorway { 0 } else { it.swivel },
+  })
+
+  cast = @actors.map(it => Actor {
+    ..actor_at("Actor", it.opening, it.moves.schedule().cues),
+    means_contact: it.means_contact,
+  })
+
+  staged(cast, scenery: scenery, revolve: @revolve.revolve())
 }

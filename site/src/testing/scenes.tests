@@ -1,38 +1,25 @@
 // The scenes that several files of tests share. Their figures are easy to work out by hand.
 import ../rules/route { Move }
-import ../rules/scene { Actor, Scene }
+import ../rules/scene { Scene }
 import ../rules/scenery { Kind, Piece, Width }
-import ../rules/schedule { Cue, Schedule }
+import ../rules/schedule { Cue }
 import ../rules/spot { Spot }
 import ./builders { actor, hold, piece, staged, steady, turning, walk }
 
 // The disk goes clockwise at 18° a second for 25 s. From 5 s to 15 s, the ring goes the other way
 // at 9°. Sam only stands, Hal holds still for a while, and Wyn walks in from the front at 1 m/s.
 pub fn drill() -> Scene {
-  Scene {
-    title: "Drill",
-    revolve: turning(disk: [steady(0, 25, 450)], ring: [steady(5, 15, -90)]),
-    limit: 100,
-    scenery: [
-      Piece("Door", :doorway, Spot.at(2000, 270)),
-      Piece("Gate", :doorway, Spot.at(4000, 90)),
-    ],
-    actors: [
-      Actor { name: "Sam", costume: :sky, opening: Spot.at(1000, 0) },
-      Actor {
-        name: "Hal",
-        costume: :lime,
-        opening: Spot.at(2000, 90),
-        moves: Schedule.in_order([hold(5, 10, :stage)]),
-      },
-      Actor {
-        name: "Wyn",
-        costume: :orchid,
-        opening: Spot.at(6000, 0),
-        moves: Schedule.in_order([walk(10, 14, :stage, Spot.at(2000, 0))]),
-      },
-    ],
-  }
+  cast = [
+    actor("Sam", 1000, 0),
+    actor("Hal", 2000, 90, [hold(5, 10, :stage)]),
+    actor("Wyn", 6000, 0, [walk(10, 14, :stage, Spot.at(2000, 0))]),
+  ]
+  scenery = [
+    Piece("Door", :doorway, Spot.at(2000, 270)),
+    Piece("Gate", :doorway, Spot.at(4000, 90)),
+  ]
+  revolve = turning(disk: [steady(0, 25, 450)], ring: [steady(5, 15, -90)])
+  Scene { ..staged(cast, scenery: scenery, revolve: revolve), title: "Drill", limit: 100 }
 }
 
 // The ring brings a lamp round to the front twice, at 5 s and at 23 s.
