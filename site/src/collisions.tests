@@ -1,19 +1,12 @@
 import json
-import test_tabs { BrowserTab, becomes_true, css, role }
+import test_tabs { BrowserTab, becomes_true, css }
 import ./rules/scene { Actor, Scene }
 import ./rules/spot { Spot }
 import ./testing/builders { actor, hold, piece, staged, steady, turning, walk }
-import ./testing/page_steps { open_scene }
+import ./testing/page_steps { counts, open_scene, rows, rows_drawn }
 import ./testing/scenes { changing_places, lamp_comes_round, side_by_side, taking_a_seat }
 
 with test_tabs
-
-fn rows(tab: BrowserTab) -> List<Text> {
-  tab.click(role(:tab, "Collisions"))
-  tab.texts(css(".sheet-contacts tbody tr"))
-}
-
-fn counts(tab: BrowserTab) -> List<Text> { tab.texts(css(".counts > *")) }
 
 fn named(tab: BrowserTab, move: Str) -> List<Text> {
   tab.press_in("Edit {move}", "enter")
@@ -23,21 +16,23 @@ fn named(tab: BrowserTab, move: Str) -> List<Text> {
 test "ticking an opening place makes its contact meant" {
   set_time_limit(120s)
   tab = open_scene(side_by_side(1490))
-  expect rows(tab) == ["0:00.0 The end Ann Bob Collision"]
+  expect rows(tab, :contacts) == ["0:00.0 The end Ann Bob Collision"]
   expect counts(tab) == ["1 collision", "No flagged steps"]
   tab.click("Edit Bob")
   tab.click("Sits or embraces here")
-  expect rows(tab) == ["0:00.0 The end Ann Bob Meant"] and counts(tab) == ["No flagged steps"]
+  expect rows(tab, :contacts) == ["0:00.0 The end Ann Bob Meant"]
+    and counts(tab) == ["No flagged steps"]
 }
 
 test "ticking a walk makes its contact meant, also after a reload" {
   set_time_limit(120s)
   tab = open_scene(taking_a_seat(:bench, walk(2, 4, :stage, Spot.at(4200, 0))))
-  expect rows(tab) == ["0:03.7 The end Wyn Bench Collision"]
+  expect rows(tab, :contacts) == ["0:03.7 The end Wyn Bench Collision"]
   expect named(tab, "Wyn's move 1") == ["Collides with Bench from 0:03.7 until the end."]
   tab.click("Sits or embraces here")
   tab.reload()
-  expect rows(tab) == ["0:03.7 The end Wyn Bench Meant"] and named(tab, "Wyn's move 1") == []
+  expect rows(tab, :contacts) == ["0:03.7 The end Wyn Bench Meant"]
+    and named(tab, "Wyn's move 1") == []
 }
 
 test "a printout has every contact, whichever sheet is on the screen" {
@@ -45,14 +40,14 @@ test "a printout has every contact, whichever sheet is on the screen" {
   revolve = turning(ring: List.filled_by(12, i => steady(36 * i, 36 * i + 36, 3600)))
   tab = open_scene(Scene { ..lamp_comes_round(moves: [hold(0, 432, :stage)]), revolve })
   tab.set_printing(true)
-  printed = tab.texts(css(".sheet-contacts tbody tr"))
+  printed = rows_drawn(tab, :contacts)
   expect printed.size == 120 and printed[119] == "7:09.3 7:09.5 Hal Lamp Collision"
 }
 
 test "two who run into each other are counted once, and both walks' settings name it" {
   set_time_limit(120s)
   tab = open_scene(changing_places())
-  expect rows(tab) == ["0:02.2 0:02.8 Ann Bob Collision"]
+  expect rows(tab, :contacts) == ["0:02.2 0:02.8 Ann Bob Collision"]
   expect counts(tab) == ["1 collision", "No flagged steps"]
   expect named(tab, "Ann's move 1") == ["Collides with Bob from 0:02.2 until 0:02.8."]
   expect named(tab, "Bob's move 1") == ["Collides with Ann from 0:02.2 until 0:02.8."]
@@ -156,7 +151,7 @@ test "the collisions follow the scenery and the cast as they're deleted and brou
   ]
   expect named(tab, "Hal's move 1") == hits
   for _ in 0..2 { tab.click("Undo") }
-  expect named(tab, "Hal's move 1") == hits and rows(tab).size == 5
+  expect named(tab, "Hal's move 1") == hits and rows(tab, :contacts).size == 5
 
   // Another tab takes away all that the open settings name.
   tab.store(:local, "scene", json.encode(side_by_side(1500)))

@@ -1,10 +1,10 @@
-import test_tabs { BrowserTab, css, role }
+import test_tabs { css, role }
 import ./rules/route { Move }
 import ./rules/scene { Actor, Scene }
 import ./rules/schedule { Cue, Schedule }
 import ./rules/spot { Spot }
 import ./testing/builders { solo, steady, turning, walk }
-import ./testing/page_steps { enter, open_scene, seek }
+import ./testing/page_steps { enter, open_scene, rows, seek }
 import ./testing/scenes { drill }
 
 with test_tabs
@@ -30,18 +30,13 @@ test "a walk stays where it is if no time is clear" {
 // Wyn lands on the ring halfway through this.
 fn onto_the_ring(from: Int, until: Int) -> Cue<Move> { walk(from, until, :stage, Spot.at(4000, 0)) }
 
-fn steps(tab: BrowserTab) -> List<Text> {
-  tab.click(role(:tab, "Steps across edges"))
-  tab.texts(css(".sheet-steps tbody tr"))
-}
-
 test "a step onto a floor that's just starting is flagged, and isn't offered as a start" {
   tab = open_scene(solo(turning(ring: [steady(2, 40, 720)]), [onto_the_ring(3, 5)]))
   tab.click("1 flagged step")
   tab.click("Find a clear start")
   expect tab.value("Starts at") == "0.5" and tab.is_visible("No flagged steps")
   enter(tab, "Starts at", "1")
-  expect steps(tab) == ["0:02.0 Wyn stage → ring 1.66 m/s Over the limit"]
+  expect rows(tab, :steps) == ["0:02.0 Wyn stage → ring 1.66 m/s Over the limit"]
   expect tab.texts(css(".inspector .danger"))
     == ["At 0:02.0, the step onto the ring is over an edge moving at 1.66 m/s."]
 }
@@ -55,7 +50,7 @@ test "a step lasts for 25 hundredths on each side of the one in which it crosses
     (74, "0.00 m/s Within the limit"),
   )
   revolve = turning(ring: [Cue { ..steady(0, 10, 180), start }])
-  expect steps(open_scene(solo(revolve, [onto_the_ring(10, 12)])))
+  expect rows(open_scene(solo(revolve, [onto_the_ring(10, 12)])), :steps)
     == ["0:11.0 Wyn stage → ring {verdict}"]
 }
 
@@ -63,7 +58,7 @@ test "a step during a gentle start has the speed that its edge reaches before it
   var turn = steady(0, 10, 180)
   turn.what.ease_in = 400
   tab = open_scene(solo(turning(ring: [turn]), [onto_the_ring(0, 2)]))
-  expect steps(tab) == ["0:01.0 Wyn stage → ring 0.62 m/s Over the limit"]
+  expect rows(tab, :steps) == ["0:01.0 Wyn stage → ring 0.62 m/s Over the limit"]
   expect tab.has_text(css(".sheet-steps .note"), "A step takes about half a second")
 }
 
@@ -106,8 +101,7 @@ fn busy_drill() -> Scene {
 test "each flag is on the sheet, the timeline and the plan, and in its own move's settings" {
   // The disk's edge moves at 0.942 m/s, and the ring adds 0.471 to that. Its own moves at 0.785.
   tab = open_scene(busy_drill())
-  tab.click(role(:tab, "Steps across edges"))
-  expect tab.texts(css(".sheet-steps tbody tr")) == [
+  expect rows(tab, :steps) == [
     "0:08.0 Sam disk → ring 1.42 m/s Over the limit",
     "0:10.0 Sam ring → stage 0.79 m/s Within the limit",
     "0:11.0 Wyn stage → ring 0.79 m/s Within the limit",

@@ -5,7 +5,7 @@ import ./rules/schedule { Cue }
 import ./rules/spot { Spot }
 import ./rules/turn { Turn }
 import ./testing/builders { piece, solo, staged, steady, turning, walk }
-import ./testing/page_steps { enter, open_scene, seek }
+import ./testing/page_steps { enter, open_scene, rows, seek }
 
 with test_tabs
 
@@ -82,21 +82,16 @@ test "only the pieces on a turn's own floor are listed, and with none there's no
   expect tab.is_visible("Q2 · Ring turn") and not tab.is_visible(menu)
 }
 
-fn rows(tab: BrowserTab, sheet: Str) -> List<Text> {
-  tab.click(role(:tab, sheet))
-  tab.texts(css(".sheet tbody tr"))
-}
-
 test "the flags and the doorways follow a choice" {
   scene = solo(turning(ring: [steady(0, 20, 90)]), [walk(4, 6, :stage, Spot.at(4000, 0))])
   tab = open_scene(Scene { ..scene, scenery: [Piece("Gate", :doorway, Spot.at(4500, 180))] })
-  expect rows(tab, "Steps across edges") == ["0:05.0 Wyn stage → ring 0.40 m/s Within the limit"]
+  expect rows(tab, :steps) == ["0:05.0 Wyn stage → ring 0.40 m/s Within the limit"]
   choose(tab, "Q1", "Gate")
   expect tab.value("Turns by") == "180"
-  expect rows(tab, "Steps across edges") == ["0:05.0 Wyn stage → ring 0.79 m/s Over the limit"]
+  expect rows(tab, :steps) == ["0:05.0 Wyn stage → ring 0.79 m/s Over the limit"]
 
   // The gate has 3.18° of play, which takes 0.35 s.
-  expect rows(tab, "Doorways") == ["0:20.0 Gate and the audience 0:19.7 The end They stay in line"]
+  expect rows(tab, :doorways) == ["0:20.0 Gate and the audience 0:19.7 The end They stay in line"]
 }
 
 test "a narrow doorway that's brought to the front stays in line with the audience" {
@@ -109,7 +104,7 @@ test "a narrow doorway that's brought to the front stays in line with the audien
   enter(tab, "Width", "0.5")
   choose(tab, "Q3", "Doorway 1")
   expect tab.value("Turns by") == degrees
-  last = rows(tab, "Doorways").last_where(it => it.contains("Doorway 1 and the audience")) else ""
+  last = rows(tab, :doorways).last_where(it => it.contains("Doorway 1 and the audience")) else ""
   expect last.starts_with(best) and last.ends_with("The end They stay in line")
 }
 

@@ -1,24 +1,19 @@
-import test_tabs { BrowserTab, css, role }
+import test_tabs { css, role }
 import ./rules/examples
 import ./rules/scenery { Piece }
 import ./rules/spot { Spot }
 import ./testing/builders { staged, steady, turning }
-import ./testing/page_steps { enter, open_scene, place }
+import ./testing/page_steps { enter, open_scene, place, rows }
 import ./testing/scenes { drill }
 
 with test_tabs
-
-fn rows(tab: BrowserTab, sheet: Str) -> List<Text> {
-  tab.click(role(:tab, sheet))
-  tab.texts(css(".sheet tbody tr")).filter(row => not row.is_empty())
-}
 
 test "the operator gets every turn in order, with its circles" {
   tab = open_scene(drill())
   tab.press_in("Edit Q2", "enter")
   enter(tab, "Gentle start", "2")
   enter(tab, "Gentle stop", "3")
-  expect rows(tab, "Operator cues") == [
+  expect rows(tab, :cues) == [
     "Q1 0:00.0 Disk Clockwise 450° (1 circle + 90°) At once 3.00 rpm Dead stop 0:25.0 90°",
     "Q2 0:05.0 Ring Counterclockwise 90° 2.0 s 2.00 rpm 0:12.0 0:15.0 270°",
   ]
@@ -27,7 +22,7 @@ test "the operator gets every turn in order, with its circles" {
 test "the actors get a pace for each floor that they cross" {
   // On the ring, Wyn's speed is √(1 + (0.157 r)²) from r = 5 to 3. On the disk it's
   // √(1 + (0.314 r)²) from r = 3 to 2.
-  expect rows(open_scene(drill()), "Walking speeds") == [
+  expect rows(open_scene(drill()), :walks) == [
     "0:05.0 Hal Look still disk stage right 3.1 m in 5.0 s 0.63 m/s 0.63 m/s Stroll",
     "0:10.0 Wyn Walk (view) stage upstage 1.0 m in 1.0 s 1.00 m/s 1.00 m/s Walk",
     "0:11.0 Wyn Walk (view) ring up right 2.4 m in 2.0 s 1.18 m/s 1.27 m/s Walk",
@@ -37,7 +32,7 @@ test "the actors get a pace for each floor that they cross" {
 
 test "every step across an edge is listed, and its time shows it" {
   tab = open_scene(drill())
-  expect rows(tab, "Steps across edges") == [
+  expect rows(tab, :steps) == [
     "0:11.0 Wyn stage → ring 0.79 m/s Within the limit",
     "0:13.0 Wyn ring → disk 1.42 m/s Over the limit",
   ]
@@ -48,7 +43,7 @@ test "every step across an edge is listed, and its time shows it" {
 test "the doorways' moments are listed" {
   // The door has 7.07° of play, and the gate 3.57°. They're 90° apart at 5 s, and close at 27° a
   // second. The gate stops at the front at 15 s, and the door at 25 s.
-  expect rows(open_scene(drill()), "Doorways") == [
+  expect rows(open_scene(drill()), :doorways) == [
     "0:05.0 Door and the audience 0:04.6 0:05.4 0.8 s",
     "0:08.3 Door and Gate 0:07.9 0:08.7 0.8 s",
     "0:15.0 Gate and the audience 0:14.6 The end They stay in line",
@@ -66,7 +61,7 @@ test "a narrow doorway faces the audience for half a degree each way, and a wide
   )
   hatch = Piece { name: "Hatch", kind: :doorway, spot: Spot.at(2000, 315), width }
   tab = open_scene(staged([], scenery: [hatch], revolve: turning(disk: [steady(0, 90, degrees)])))
-  expect rows(tab, "Doorways").join("\n") == expected
+  expect rows(tab, :doorways).join("\n") == expected
 }
 
 test "an empty sheet says why" {

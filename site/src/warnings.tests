@@ -1,8 +1,8 @@
-import test_tabs { BrowserTab, css, role }
+import test_tabs { css }
 import ./rules/scene { Scene }
 import ./rules/spot { Spot }
 import ./testing/builders { actor, hold, solo, staged, steady, turning, walk }
-import ./testing/page_steps { enter, open_scene }
+import ./testing/page_steps { counts, enter, open_scene, rows, rows_drawn }
 
 with test_tabs
 
@@ -12,22 +12,17 @@ fn astride(radius: Int, ring_degrees: Int = -180) -> Scene {
   staged([actor("Hal", radius, 0, [hold(2, 6, :stage)])], revolve: revolve)
 }
 
-fn warnings(tab: BrowserTab) -> List<Text> {
-  tab.click(role(:tab, "Steps across edges"))
-  tab.texts(css(".sheet-steps .standing tbody tr"))
-}
-
 test "someone who stands and holds on a moving edge gets one warning" {
   set_time_limit(120s)
   tab = open_scene(astride(each(3000, 2850, 3150)))
-  expect warnings(tab) == ["0:00.0 0:10.0 Hal the disk's edge 1.89 m/s"]
-  expect tab.texts(css(".counts > *")) == ["1 standing warning", "No flagged steps"]
+  expect rows(tab, :warnings) == ["0:00.0 0:10.0 Hal the disk's edge 1.89 m/s"]
+  expect counts(tab) == ["1 standing warning", "No flagged steps"]
 }
 
 test "there's no warning farther from the edge, or if its two sides turn together" {
   set_time_limit(120s)
   tab = open_scene(each(astride(2800), astride(3200), astride(3000, ring_degrees: 180)))
-  expect warnings(tab) == [] and tab.texts(css(".counts > *")) == ["No flagged steps"]
+  expect rows(tab, :warnings) == [] and counts(tab) == ["No flagged steps"]
 }
 
 test "a printout has every warning, whichever sheet is on the screen" {
@@ -35,7 +30,7 @@ test "a printout has every warning, whichever sheet is on the screen" {
   turns = List.filled_by(120, i => steady(2 * i, 2 * i + 1, 18))
   tab = open_scene(Scene { ..astride(3000), revolve: turning(disk: turns) })
   tab.set_printing(true)
-  expect tab.texts(css(".sheet-steps .standing tbody tr")) == List.filled_by(120, i => {
+  expect rows_drawn(tab, :warnings) == List.filled_by(120, i => {
     (minute, second) = (i / 30, 2 * i % 60)
     "{minute}:{second.zero_pad(2)}.0 {minute}:{(second + 1).zero_pad(2)}.0 Hal the disk's edge 0.95 m/s"
   })
@@ -45,7 +40,7 @@ test "someone who stops just short of a moving edge is warned from when they arr
   tab = open_scene(solo(turning(ring: [steady(0, 10, 180)]), [
     walk(2, 4, :stage, Spot.at(5100, 0)),
   ]))
-  expect warnings(tab) == ["0:04.0 0:10.0 Wyn the ring's edge 1.58 m/s"]
+  expect rows(tab, :warnings) == ["0:04.0 0:10.0 Wyn the ring's edge 1.58 m/s"]
   expect tab.has_text(css(".sheet-steps"), "Nobody steps") and tab.is_visible("No flagged steps")
 }
 
@@ -59,7 +54,7 @@ fn crowded() -> Scene {
 
 test "each press of the count goes to the next warning, and selects its actor" {
   tab = open_scene(crowded())
-  expect tab.texts(css(".counts > *")) == ["3 standing warnings", "1 collision", "1 flagged step"]
+  expect counts(tab) == ["3 standing warnings", "1 collision", "1 flagged step"]
   for (name, clock) in [
     ("Hal", "0:00.0"), ("Ivy", "0:00.0"), ("Wyn", "0:04.0"), ("Hal", "0:00.0"),
   ] {
@@ -70,21 +65,21 @@ test "each press of the count goes to the next warning, and selects its actor" {
 
 test "the warnings follow the limit, the size of the revolve and the cast" {
   tab = open_scene(crowded())
-  for (limit, counts) in [
+  for (limit, expected) in [
     ("1.57", "3 standing warnings, 1 collision, 1 flagged step"),
     ("1.58", "2 standing warnings, 1 collision, No flagged steps"),
     ("1.89", "1 collision, No flagged steps"),
     ("1.88", "2 standing warnings, 1 collision, No flagged steps"),
   ] {
     enter(tab, "Edge limit", limit)
-    expect tab.texts(css(".counts > *")).join(", ") == counts
+    expect counts(tab).join(", ") == expected
   }
 
   enter(tab, "Disk diameter", "6.4")
-  expect warnings(tab) == ["0:00.0 0:10.0 Ivy the disk's edge 2.02 m/s"]
+  expect rows(tab, :warnings) == ["0:00.0 0:10.0 Ivy the disk's edge 2.02 m/s"]
   tab.click("1 standing warning")
   tab.click("Delete")
-  expect warnings(tab) == [] and tab.texts(css(".counts > *")) == ["No flagged steps"]
+  expect rows(tab, :warnings) == [] and counts(tab) == ["No flagged steps"]
 }
 
 test "a start is found even if it leaves the actor standing on a moving edge" {
@@ -93,5 +88,5 @@ test "a start is found even if it leaves the actor standing on a moving edge" {
   tab.click("1 flagged step")
   tab.click("Find a clear start")
   expect tab.value("Starts at") == "8.5"
-  expect warnings(tab) == ["0:11.0 0:30.0 Wyn the ring's edge 1.58 m/s"]
+  expect rows(tab, :warnings) == ["0:11.0 0:30.0 Wyn the ring's edge 1.58 m/s"]
 }
