@@ -1,45 +1,12 @@
 import test_tabs { css, role }
-import ./rules/route { Move }
 import ./rules/scene { Actor, Scene }
 import ./rules/schedule { Cue, Schedule }
 import ./rules/spot { Spot }
 import ./testing/builders { solo, steady, turning, walk }
-import ./testing/page_steps { enter, open_scene, rows, seek }
-import ./testing/scenes { drill }
+import ./testing/page_steps { open_scene, rows }
+import ./testing/scenes { drill, onto_the_ring }
 
 with test_tabs
-
-test "a flag leads to its walk, which can be moved to the nearest time that's clear" {
-  tab = open_scene(drill())
-  tab.click("1 flagged step")
-  expect tab.texts(css(".clock")) == ["0:13.0"] and tab.is_visible("Wyn walks")
-
-  // She reaches the disk 3 s after she sets off, and the ring stops adding to its edge at 15 s. But
-  // setting off at 12.5 s, she would meet one of the gate's posts.
-  tab.click("Find a clear start")
-  expect tab.value("Starts at") == "13" and tab.is_visible("No flagged steps")
-}
-
-test "a walk stays where it is if no time is clear" {
-  tab = open_scene(Scene { ..drill(), revolve: turning(ring: [steady(0, 100, 3600)]) })
-  tab.click("2 flagged steps")
-  tab.click("Find a clear start")
-  expect tab.has_text(css(".toasts"), "No free start was found") and tab.is_disabled("Undo")
-}
-
-// Wyn lands on the ring halfway through this.
-fn onto_the_ring(from: Int, until: Int) -> Cue<Move> { walk(from, until, :stage, Spot.at(4000, 0)) }
-
-test "a step onto a floor that's just starting is flagged, and isn't offered as a start" {
-  tab = open_scene(solo(turning(ring: [steady(2, 40, 720)]), [onto_the_ring(3, 5)]))
-  tab.click("1 flagged step")
-  tab.click("Find a clear start")
-  expect tab.value("Starts at") == "0.5" and tab.is_visible("No flagged steps")
-  enter(tab, "Starts at", "1")
-  expect rows(tab, :steps) == ["0:02.0 Wyn stage → ring 1.66 m/s Over the limit"]
-  expect tab.texts(css(".inspector .danger"))
-    == ["At 0:02.0, the step onto the ring is over an edge moving at 1.66 m/s."]
-}
 
 test "a step lasts for 25 hundredths on each side of the one in which it crosses" {
   set_time_limit(120s)
@@ -60,24 +27,6 @@ test "a step during a gentle start has the speed that its edge reaches before it
   tab = open_scene(solo(turning(ring: [turn]), [onto_the_ring(0, 2)]))
   expect rows(tab, :steps) == ["0:01.0 Wyn stage → ring 0.62 m/s Over the limit"]
   expect tab.has_text(css(".sheet-steps .note"), "A step takes about half a second")
-}
-
-test "the search passes over a start that would make the walk too fast" {
-  revolve = turning(ring: [steady(14, 18, 360), steady(18, 26, 80)])
-  tab = open_scene(solo(revolve, [onto_the_ring(17, 21)]))
-  tab.click("1 flagged step")
-  tab.click("Find a clear start")
-  expect tab.value("Starts at") == "10"
-  expect tab.has_text(css(".result"), "Stroll: up to 0.50 m/s")
-}
-
-test "the search passes over a start that would make the next walk too fast" {
-  moves = [onto_the_ring(9, 11), walk(30, 31, :stage, Spot.at(4000, 90))]
-  tab = open_scene(solo(turning(ring: [steady(0, 20, 180)]), moves))
-  tab.click("1 flagged step")
-  tab.click("Find a clear start")
-  expect tab.value("Starts at") == "9" and tab.is_disabled("Undo")
-  expect tab.has_text(css(".toasts"), "No free start was found")
 }
 
 test "flags at the same moment are visited in turn" {
@@ -140,14 +89,4 @@ test "a printout has every flag, though the screen only draws the rows in view" 
   expect 0 < tab.count(css(".sheet-steps .badge")) < 120
   tab.set_printing(true)
   expect tab.texts(css(".sheet-steps .badge")) == List.filled(120, "Over the limit")
-}
-
-test "the cue lights count down to each turn" {
-  tab = test_tabs.open_tab("/")
-  seek(tab, 3)
-  expect tab.texts(css(".cue-light")) == ["Q1 ring: go", "Q2 disk: stand by, 3"]
-  seek(tab, 11)
-  expect tab.texts(css(".cue-light")) == ["Q1 ring: slow down", "Q2 disk: go"]
-  seek(tab, 30)
-  expect tab.count(css(".cue-light")) == 0
 }

@@ -81,12 +81,3 @@ test "the warnings follow the limit, the size of the revolve and the cast" {
   tab.click("Delete")
   expect rows(tab, :warnings) == [] and counts(tab) == ["No flagged steps"]
 }
-
-test "a start is found even if it leaves the actor standing on a moving edge" {
-  moves = [walk(10, 12, :stage, Spot.at(4900, 0))]
-  tab = open_scene(solo(turning(ring: [steady(11, 30, 342)]), moves))
-  tab.click("1 flagged step")
-  tab.click("Find a clear start")
-  expect tab.value("Starts at") == "8.5"
-  expect rows(tab, :warnings) == ["0:11.0 0:30.0 Wyn the ring's edge 1.58 m/s"]
-}

@@ -60,3 +60,6 @@ pub fn lamp_in_the_way() -> Scene {
     revolve: turning(ring: [steady(0, 20, 90)]),
   )
 }
+
+// In a `solo`, Wyn lands on the ring halfway through this.
+pub fn onto_the_ring(from: Int, until: Int) -> Cue<Move> { walk(from, until, :stage, Spot.at(4000, 0)) }
