@@ -71,7 +71,7 @@ test "from the seats, someone who holds is seen to walk on the spot" {
   expect tab.texts(css(".figure")) == ["Hal", "Sam", "Wyn"]
 }
 
-test "it fits a phone, and a printout has all five sheets" {
+test "it fits a phone, and the layout for printing has all five sheets" {
   tab = open_scene(drill())
   tab.resize(390, 800)
   expect not tab.overflows_horizontally(css("html"))

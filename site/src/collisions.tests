@@ -35,7 +35,7 @@ test "ticking a walk makes its contact meant, also after a reload" {
     and named(tab, "Wyn's move 1") == []
 }
 
-test "a printout has every contact, whichever sheet is on the screen" {
+test "the layout for printing draws every contact, whichever sheet is on the screen" {
   set_time_limit(120s)
   revolve = turning(ring: List.filled_by(12, i => steady(36 * i, 36 * i + 36, 3600)))
   tab = open_scene(Scene { ..lamp_comes_round(moves: [hold(0, 432, :stage)]), revolve })

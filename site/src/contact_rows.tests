@@ -4,7 +4,9 @@ import ./rules/scenery { Piece }
 import ./rules/spot { Spot }
 import ./sheet_rows
 import ./testing/builders { actor, contacts_in, hold, piece, staged, steady, ticked, turning, walk }
-import ./testing/scenes { changing_places, lamp_comes_round, side_by_side, taking_a_seat, walk_through }
+import ./testing/scenes {
+  changing_places, lamp_comes_round, side_by_side, taking_a_seat, walk_through,
+}
 import ./words
 
 fn rows(scene: Scene) -> List<Text> {

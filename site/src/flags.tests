@@ -73,7 +73,7 @@ test "each flag is on the sheet, the timeline and the plan, and in its own move'
   }
 }
 
-test "a printout has every flag, though the screen only draws the rows in view" {
+test "the layout for printing draws every flag, though the screen only draws the rows in view" {
   set_time_limit(120s)
   var scene = Scene { ..drill(), revolve: turning(ring: [steady(0, 120, 1440)]) }
   scene.actors[0].moves = Schedule.in_order(

@@ -77,7 +77,7 @@ fn gauntlet() -> Scene {
   scene
 }
 
-test "the largest scene lists thousands of collisions, and prints them all" {
+test "the largest scene lists thousands of collisions, and lays them all out for printing" {
   set_time_limit(300s)
   tab = open_scene(gauntlet())
   tab.click("11,200 collisions")

@@ -18,7 +18,7 @@ fn spills(tab: BrowserTab) -> List<Str> {
   ["html", ".lane .heading", ".inspector"].filter(it => tab.overflows_horizontally(css(it)))
 }
 
-test "the widest names leave everything in its place, on a laptop, a phone and paper" {
+test "the widest names leave everything in its place, on a laptop, a phone and in the layout for printing" {
   set_time_limit(120s)
   name = "W".repeat(longest_name)
   var scene = drill()

@@ -25,7 +25,7 @@ test "there's no warning farther from the edge, or if its two sides turn togethe
   expect rows(tab, :warnings) == [] and counts(tab) == ["No flagged steps"]
 }
 
-test "a printout has every warning, whichever sheet is on the screen" {
+test "the layout for printing draws every warning, whichever sheet is on the screen" {
   set_time_limit(120s)
   turns = List.filled_by(120, i => steady(2 * i, 2 * i + 1, 18))
   tab = open_scene(Scene { ..astride(3000), revolve: turning(disk: turns) })

@@ -1,4 +1,4 @@
-// How far an actor overlaps something, found by laying out its corners as the ticket describes
+// How far an actor overlaps something, found by laying out its corners as README.md describes
 // them. It shares no sums or sizes with bodies.stet, and must be kept apart from it.
 import ./bodies { Body, actors_touch, against, notch_at }
 import ./scenery { Kind, Piece, Swivel, Width }

@@ -1,5 +1,7 @@
 import ../sheet_rows
-import ../testing/builders { actor, actor_at, cast_of, contacts_in, hold, piece, staged, steady, ticked, turning, walk }
+import ../testing/builders {
+  actor, actor_at, cast_of, contacts_in, hold, piece, staged, steady, ticked, turning, walk,
+}
 import ../testing/drawn { DrawnCues, DrawnRevolve, DrawnScene }
 import ../testing/scenes { lamp_in_the_way }
 import ./changes { Change }

@@ -42,7 +42,8 @@ pub fn rows(tab: BrowserTab, listing: Listing) -> List<Text> {
   rows_drawn(tab, listing)
 }
 
-// This opens no sheet, so it also serves once the page is laid out for printing.
+// This opens no sheet, so it also serves once `set_printing` has laid the page out for printing.
+// That can't see the paper, which is left to the scripts in test/.
 pub fn rows_drawn(tab: BrowserTab, listing: Listing) -> List<Text> {
   tab.texts(css("{listing.selector} tbody tr"))
 }

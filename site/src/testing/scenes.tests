@@ -62,4 +62,6 @@ pub fn lamp_in_the_way() -> Scene {
 }
 
 // In a `solo`, Wyn lands on the ring halfway through this.
-pub fn onto_the_ring(from: Int, until: Int) -> Cue<Move> { walk(from, until, :stage, Spot.at(4000, 0)) }
+pub fn onto_the_ring(from: Int, until: Int) -> Cue<Move> {
+  walk(from, until, :stage, Spot.at(4000, 0))
+}
