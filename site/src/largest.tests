@@ -40,6 +40,16 @@ test "the largest scene plays, and can be edited" {
   expect tab.texts(css(".flags")) == ["160 flagged steps"]
 }
 
+test "a full stage has no room for another actor or another piece" {
+  set_time_limit(120s)
+  tab = open_scene(largest())
+  tab.click("Add an actor")
+  expect tab.is_visible("There's room for 8 actors.")
+  tab.click("Add scenery")
+  tab.click(role(:menuitem, "Tree"))
+  expect tab.is_visible("There's room for 40 pieces of scenery.") and tab.is_disabled("Undo")
+}
+
 test "the last turn of the largest scene can bring a piece to the front" {
   set_time_limit(120s)
   tab = open_scene(largest())

@@ -1,4 +1,5 @@
 import test_tabs { BrowserTab, css }
+import ./testing/builders { piece, staged }
 import ./testing/page_steps { open_scene, place, seek }
 import ./testing/scenes { drill }
 
@@ -56,4 +57,18 @@ test "a second finger doesn't take over a drag" {
   tab.finger_up()
   expect place(tab, "Sam") == "translate(0 -100)"
   expect door(tab) == "rotate(270) translate(0 200) rotate(0)"
+}
+
+test "a doorway of 1 m has a halo of 1.44 m by 0.64 m" {
+  tab = open_scene(staged([], scenery: [piece(:doorway, 1000, 2000, 0)]))
+  sizes = ["width", "height"].map(it => tab.attribute(css(".from-stage .piece .halo"), it) else "")
+  expect sizes == ["144", "64"]
+}
+
+test "a piece that's dropped near the center goes to it, and otherwise to the nearest 5 cm" {
+  set_time_limit(120s)
+  (dropped_at, from_center) = each((12.0, "0"), (18.0, "0.2"))
+  tab = open_scene(staged([], scenery: [piece(:doorway, 1000, 2000, 0)]))
+  drag(tab, "stage", (0.0, 200.0), (0.0, dropped_at))
+  expect tab.value("From center") == from_center
 }

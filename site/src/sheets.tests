@@ -1,9 +1,10 @@
 import test_tabs { css, role }
 import ./rules/examples
+import ./rules/scene { Scene }
 import ./rules/scenery { Piece }
 import ./rules/spot { Spot }
-import ./testing/builders { staged, steady, turning }
-import ./testing/page_steps { enter, open_scene, place, rows }
+import ./testing/builders { actor, hold, piece, staged, steady, turning, walk }
+import ./testing/page_steps { Listing, enter, open_scene, place, rows }
 import ./testing/scenes { drill }
 
 with test_tabs
@@ -28,6 +29,54 @@ test "the actors get a pace for each floor that they cross" {
     "0:11.0 Wyn Walk (view) ring up right 2.4 m in 2.0 s 1.18 m/s 1.27 m/s Walk",
     "0:13.0 Wyn Walk (view) disk up left 1.3 m in 1.0 s 1.27 m/s 1.37 m/s Walk",
   ]
+}
+
+// Zoe crosses the disk as it makes a whole circle, and Abe keeps his place on it.
+fn zoe_and_abe() -> Scene {
+  cast = [
+    actor("Zoe", 2000, 0, [walk(0, 10, :disk, Spot.at(2000, 180))]),
+    actor("Abe", 1000, 90, [hold(1, 3, :disk)]),
+  ]
+  staged(cast, revolve: turning(disk: [steady(0, 10, 360)]))
+}
+
+test "a long run of headings is cut short, and someone who only rides may face any way" {
+  expect rows(open_scene(zoe_and_abe()), :walks) == [
+    "0:00.0 Zoe Walk (disk) disk upstage → up left … upstage 4.0 m in 10.0 s 0.40 m/s 0.40 m/s Stroll",
+    "0:01.0 Abe Keep up with disk disk any way 0.0 m in 2.0 s 0.00 m/s 0.00 m/s Standing",
+  ]
+}
+
+test "a heading sorts its sheet, which stays so in the layout for printing" {
+  tab = open_scene(zoe_and_abe())
+  names = css(".sheet-walks td[data-label=Actor]")
+  tab.click(role(:tab, "Walking speeds"))
+  expect tab.texts(names) == ["Zoe", "Abe"]
+  tab.click(css(".sheet-walks th button", text: "Actor"))
+  expect tab.texts(names) == ["Abe", "Zoe"]
+  tab.set_printing(true)
+  expect tab.texts(names) == ["Abe", "Zoe"]
+}
+
+test "only the headings of times and names sort, and none of the operator's does" {
+  set_time_limit(120s)
+
+  // Sam stands in a table on the disk's edge, so that there's a warning and a contact.
+  var scene = Scene { ..drill(), limit: 50 }
+  scene.actors[0].opening.radius = 3000
+  scene.scenery.push(piece(:table, 1000, 3000, 0))
+  tab = open_scene(scene)
+  for (listing, headings) in [
+    (Listing.cues, ""),
+    (:walks, "From, Actor"),
+    (:steps, "At, Actor, From, Actor"),
+    (:warnings, "From, Actor"),
+    (:doorways, "Best at, In line"),
+    (:contacts, "From, Who, With"),
+  ] {
+    expect not rows(tab, listing).is_empty()
+    expect tab.texts(css("{listing.selector} th button")).join(", ") == headings
+  }
 }
 
 test "every step across an edge is listed, and its time shows it" {
