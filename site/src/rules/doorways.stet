@@ -39,7 +39,7 @@ pub fn find(revolve: Revolve, scenery: [Piece]) -> List<LineUp> {
     }
   }
 
-  ticks = max(revolve.disk_turns.end(), revolve.ring_turns.end()) + 1
+  ticks = revolve.last_turn_end() + 1
   angles = Floor.all.map(floor => List.filled_by(ticks, tick => revolve.angle(floor, tick)))
   var found = List<LineUp>()
   candidates = pairs(scenery)
@@ -84,6 +84,7 @@ pub proof fn lists_what_is_brought(work: Work, doorway: Size, now: Tick) {
   }
 }
 
+// This works out the end for itself, so that a slip in `last_turn_end` can't be in the claim too.
 spec fn lists_each_front(found: [LineUp], revolve: Revolve, doorway: Size, piece: Piece) -> Bool {
   every tick in 0..=max(revolve.disk_turns.end(), revolve.ring_turns.end()) {
     if is_at_front(revolve, piece.spot, tick) {

@@ -50,6 +50,9 @@ pub fn Revolve.turns(self, drive: Drive) -> edit Schedule<Turn> {
   if drive == :disk { @disk_turns } else { @ring_turns }
 }
 
+// Both floors are still from this tick on.
+pub fn Revolve.last_turn_end(self) -> Tick { max(@disk_turns.end(), @ring_turns.end()) }
+
 // How far clockwise a floor has gone since the scene began.
 pub fn Revolve.angle(self, floor: Floor, tick: Tick) -> Int {
   // A floor follows the turns that are planned and called for it, and the stage never moves.

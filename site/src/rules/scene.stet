@@ -55,7 +55,7 @@ pub fn Scene.length(self) -> Tick {
     every cue in actor.moves.cues { cue.end() <= result }
   }
 
-  var end = max(@revolve.disk_turns.end(), @revolve.ring_turns.end())
+  var end = @revolve.last_turn_end()
   for actor in @actors { end = max(end, actor.moves.end()) }
   ((end + 2 * second).ceil_div(10 * second) * 10 * second).clamp(30 * second, last_tick)
 }

@@ -80,7 +80,7 @@ fn between_walks(blocking: Blocking, actor: Size, since: Tick, until: Tick) -> L
     else return []
 
   // Most scenes are far shorter than ten minutes, and nothing moves after the last turn.
-  stop = max(revolve.disk_turns.end(), revolve.ring_turns.end()).clamp(since, until)
+  stop = revolve.last_turn_end().clamp(since, until)
   prove every tick in stop..until { not is_at_risk(blocking, edge, tick) } by {
     turn.rests_between_turns(revolve.disk_turns, tick, tick + 1)
     turn.rests_between_turns(revolve.ring_turns, tick, tick + 1)

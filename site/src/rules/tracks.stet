@@ -116,7 +116,7 @@ pub fn notches(angles: Angles, floor: Floor) -> Track {
     identical(result.at(tick), bodies.notch_at(angles.revolve.angle(floor, tick)))
   }
 
-  stop = max(angles.revolve.disk_turns.end(), angles.revolve.ring_turns.end())
+  stop = angles.revolve.last_turn_end()
   var xs = List.filled(stop + 1, 0.0), ys = List.filled(stop + 1, 0.0)
   for tick in 0..=stop {
     notch = bodies.notch_at(angles.at(floor, tick))
@@ -132,7 +132,7 @@ pub fn places(angles: Angles, route: Route) -> Track {
   claim every tick: Tick { identical(result.at(tick), route.spot_at(tick).vector()) }
 
   (revolve, legs) = (route.revolve, route.legs)
-  stop = max(max(revolve.disk_turns.end(), revolve.ring_turns.end()), legs.last()?.end else 0)
+  stop = max(revolve.last_turn_end(), legs.last()?.end else 0)
   var xs = List.filled(stop + 1, 0.0), ys = List.filled(stop + 1, 0.0)
   var begun: Size = 0
 
