@@ -42,6 +42,8 @@ pub type Change =
 
 pub data Timing { start: Tick, length: Length }
 
+pub fn Timing.new<T>(cue: Cue<T>) -> Timing { Timing { start: cue.start, length: cue.length } }
+
 // A change can reorder cues, so the selection is kept in step with the scene.
 pub data Work { scene: Scene, selection: Selection = :nothing }
 
@@ -137,8 +139,8 @@ pub fn Work.move(self) -> Cue<Move>? {
 }
 
 pub fn Work.timing(self) -> Timing? {
-  if @turn() is some(cue) { return Timing { start: cue.start, length: cue.length } }
-  @move().map(cue => Timing { start: cue.start, length: cue.length })
+  if @turn() is some(cue) { return Timing(cue) }
+  @move().map(cue => Timing(cue))
 }
 
 // Where the audience now sees the spot that `drop_at` would move.

@@ -20,11 +20,9 @@ data Grip { x: F64, ticks_per_pixel: F64, timing: Timing, is_by_end: Bool, has_m
 pub fn percent(ticks: Int) -> F64 { (100.0 * F64(ticks) / F64(editor.length)).round_to(3) }
 
 pub view TurnBlock(call: Call) {
-  timing = Timing { start: call.cue.start, length: call.cue.length }
-
   <Block
     target={:turn(call.drive, call.position)}
-    timing={timing}
+    timing={Timing(call.cue)}
     graph={turn_graph(shape_of(call.cue))}
     label="Edit Q{call.number}"
   >
@@ -34,7 +32,7 @@ pub view TurnBlock(call: Call) {
 
 pub view MoveBlock(actor: Size, move: Size, blocking: Blocking) {
   cue = blocking.actor.moves.cues.get(move) else return
-  timing = Timing { start: cue.start, length: cue.length }
+  timing = Timing(cue)
 
   <Block
     target={:move(actor, move)}

@@ -28,7 +28,7 @@ pub view MoveForm(actor: Size, blocking: Blocking, move: Size) {
     }
   </div>
   <p class="note">{explanation(cue.what)}</p>
-  <TimingFields timing={Timing { start: cue.start, length: cue.length }}/>
+  <TimingFields timing={Timing(cue)}/>
   if cue.what.mark is some(mark) {
     <SpotFields spot={mark}/>
     <MeansContactField is_ticked={cue.what.means_contact}/>
@@ -68,7 +68,7 @@ fn retime(actor: Size, move: Size) {
       "No free start was found within a minute of this one. Try a slower turn, or another path.",
       kind: :warning,
     )
-  editor.apply(:set_timing(Timing { start, length: blocking.actor.moves.cues[move].length }))
+  editor.apply(:set_timing(Timing { ..Timing(blocking.actor.moves.cues[move]), start }))
   toasts.show("{blocking.actor.name} now sets off at {words.clock(start)}.", kind: :success)
 }
 

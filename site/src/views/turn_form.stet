@@ -35,7 +35,7 @@ pub view TurnForm(call: Call) {
     {words.circles(planned.degrees) else "It can go past 360°, and every circle is kept."}
   </p>
   <FrontMenu drive={call.drive}/>
-  <TimingFields timing={Timing { start: call.cue.start, length: call.cue.length }}/>
+  <TimingFields timing={Timing(call.cue)}/>
   <NumberField
     label="Gentle start"
     unit={:seconds}
