@@ -48,7 +48,7 @@ pub fn parts(piece: Piece, spot: Spot) -> List<Part> {
   shapes: List<(Paint, Text)> = match piece.kind {
     :wall => return panels(middle - half, middle + half, height, piece.width.ceil_div(panel_width))
     :doorway => [(:trim, upright(middle - half, middle + half, height))]
-    :bench => bench(middle, half, to_meters(piece.kind.depth else piece.width), height)
+    :bench => bench(middle, half, to_meters(piece.depth()), height)
     :table => [
       (:bark, post(middle, height)),
       (:wood, level_circle(middle, piece.width / 2, height)),

@@ -1,10 +1,6 @@
 // The room that actors and scenery take up, as seen from above, and when two of them are touching.
-import ./scenery { Piece }
+import ./scenery { Piece, post_width }
 import ./spot { Vector, degree, to_meters }
-
-// In millimeters.
-pub const post_width = 140
-pub const post_depth = 320
 
 // In meters. An overlap has to be over 5 mm, and one of just that much mustn't be put over it by a
 // float's last digit.
@@ -36,12 +32,11 @@ pub type Body {
 }
 
 pub fn Body.new(piece: Piece) -> Body {
-  half = to_meters(piece.width) / 2.0
-  half_post = to_meters(post_width) / 2.0
-  (spread, half_width, half_depth, padding) = match piece.kind.depth {
-    _ if piece.kind == :doorway => (half + half_post, half_post, to_meters(post_depth) / 2.0, 0.0)
-    some(depth) => (0.0, half, to_meters(depth) / 2.0, 0.0)
-    none => (0.0, 0.0, 0.0, half)
+  (half, half_post) = (to_meters(piece.width) / 2.0, to_meters(post_width) / 2.0)
+  (spread, half_width, half_depth, padding) = match piece.kind.shape {
+    :round => (0.0, 0.0, 0.0, half)
+    :slab(_) => (0.0, half, to_meters(piece.depth()) / 2.0, 0.0)
+    :posts => (half + half_post, half_post, to_meters(piece.depth()) / 2.0, 0.0)
   }
 
   middle = piece.spot.vector()

@@ -1,15 +1,11 @@
-// Finds the moments when doorways line up. Two do while a path of shoulder width, running straight
-// out from the center, fits through both. One lines up with the audience while the path that points
-// at them fits through it, and also while it's within half a degree of facing them squarely.
+// Finds the moments when doorways line up with each other or with the audience. How far from square
+// a doorway may be, and still be in line, is in scenery/doorway.stet.
 import ./changes { Work }
 import ./front { is_at_front, rides }
 import ./revolve { Floor, Revolve, Rims }
-import ./scenery { Piece }
+import ./scenery { Piece, least_play_with_audience }
 import ./schedule { Tick }
-import ./spot { Spot, degree, full_circle, stage_radius, to_meters }
-
-// In millimeters.
-const path_width = 500
+import ./spot { Spot, full_circle, stage_radius }
 
 // `other` is none for the audience. `closes` is the last tick that they're in line, or none if they
 // stay so. `best` is the first tick at which they're as well aligned as they get.
@@ -23,7 +19,7 @@ pub fn LineUp.spots(self, revolve: Revolve, scenery: [Piece], tick: Tick) -> Lis
   [scenery[@doorway].spot, far].map(spot => revolve.carried(spot, 0, tick))
 }
 
-// `play` is how far the path can swing to either side of the middle, and still fit.
+// One end of the path, which is a doorway or the audience.
 data Opening { floor: Floor, bearing: Int, play: Int, is_central: Bool }
 
 const audience = Opening { floor: :stage, bearing: 0, play: 0, is_central: false }
@@ -53,7 +49,12 @@ pub fn find(revolve: Revolve, scenery: [Piece]) -> List<LineUp> {
     near = opening_of(scenery[doorway], revolve.rims)
     far = other.map(it => opening_of(scenery[it], revolve.rims)) else audience
     if near.floor == far.floor { continue }
-    play = if other is none { max(near.play, degree / 2) } else { near.play + far.play }
+    play = if other is none {
+      max(near.play, least_play_with_audience)
+    } else {
+      near.play + far.play
+    }
+
     for window in windows(near, far, play, angles) {
       found.push(LineUp {
         doorway,
@@ -105,7 +106,7 @@ fn pairs(scenery: [Piece]) -> List<(Size, Size?)> {
   for first, piece in scenery {
     if piece.kind != :doorway { continue }
     for later in first + 1..scenery.size {
-      if lets_the_path_through(piece) and lets_the_path_through(scenery[later]) {
+      if piece.lets_the_path_through() and scenery[later].lets_the_path_through() {
         found.push((first, later))
       }
     }
@@ -116,18 +117,11 @@ fn pairs(scenery: [Piece]) -> List<(Size, Size?)> {
   found
 }
 
-pub fn lets_the_path_through(piece: Piece) -> Bool {
-  piece.kind == :doorway and piece.width >= path_width
-}
-
 fn opening_of(piece: Piece, rims: Rims) -> Opening {
-  (radius, half_width) = (to_meters(piece.spot.radius), to_meters(piece.width) / 2.0)
-  to_post = half_width.atan2(radius)
-  clearance = min(to_meters(path_width) / 2.0 / radius.hypot(half_width), 1.0).asin()
   Opening {
     floor: rims.floor_at(piece.spot.radius),
     bearing: piece.spot.bearing,
-    play: ((to_post - clearance).to_degrees() * F64(degree)).round().to_int_clamped(0, full_circle),
+    play: piece.play(),
     is_central: piece.spot.radius == 0,
   }
 }

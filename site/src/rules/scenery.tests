@@ -20,11 +20,18 @@ test "a table that just reaches an edge doesn't straddle it" {
 type Steps = Int where 0 <= it <= 114
 type Quarters = Int where -2 <= it <= 2
 
+// The models below have their own sizes. A round piece has no depth.
+table depth_of(kind: Kind) -> Int? {
+  :wall  => 160
+  :bench => 500
+  else   => none
+}
+
 // The squares of its least and greatest distances from the center, in whole numbers, so that a
 // piece that only touches an edge is told from one that's over it.
 fn squared_reach(piece: Piece) -> (Int, Int) {
   (radius, half_width) = (piece.spot.radius, piece.width / 2)
-  (outward, sideways) = match piece.kind.depth {
+  (outward, sideways) = match depth_of(piece.kind) {
     none => (half_width, 0)
     some(depth) if piece.swivel % 180 == 0 => (depth / 2, half_width)
     some(depth) => (half_width, depth / 2)
@@ -58,9 +65,9 @@ test "a swivel can take a wall across an edge" {
 }
 
 // Its least and greatest distances from the center, in millimeters. This lays its corners out on
-// the stage and goes round its sides, and so shares no sums with `reach`.
+// the stage and goes round its sides, and so shares no sums with `reach_of_slab`.
 fn outline_reach(piece: Piece) -> (F64, F64) {
-  depth = piece.kind.depth else panic("only a piece with corners swivels")
+  depth = depth_of(piece.kind) else panic("only a piece with corners swivels")
   angle = F64(piece.swivel).to_radians()
   corners = [(1, 1), (-1, 1), (-1, -1), (1, -1)].map(((side, face)) => {
     (along, across) = (F64(side * piece.width) / 2.0, F64(face * depth) / 2.0)

@@ -1,6 +1,5 @@
 // The forms for a piece of scenery and for an actor.
 import ../editor
-import ../rules/doorways
 import ../rules/scene { Actor }
 import ../rules/scenery { Piece, narrowest, widest }
 import ../rules/spot { Spot }
@@ -31,7 +30,7 @@ pub view PieceForm(piece: Piece) {
       if piece.kind == :doorway { "A doorway faces out from the center." }
     </p>
   }
-  if piece.kind == :doorway and not doorways.lets_the_path_through(piece) {
+  if piece.kind == :doorway and not piece.lets_the_path_through() {
     <p class="note warning">
       "It's under 0.5 m wide, so it's too narrow to line up with another doorway."
     </p>

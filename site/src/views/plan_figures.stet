@@ -21,18 +21,25 @@ pub view PlacedPiece(piece: Piece, camera: Int, ...g) {
     transform="rotate({to_degrees(@spot.bearing).round_to(2)}) translate(0 {size(@spot.radius)}) rotate({piece.swivel})"
     ...
   >
-    (width, depth) = (size(piece.width) + 44.0, size(piece.kind.depth else piece.width) + 44.0)
-    <rect
-      class="halo"
-      x={-width / 2.0}
-      y={-depth / 2.0}
-      width={width}
-      height={depth}
-      rx={if piece.kind.depth is none { width } else { 16.0 }}
-    />
+    <Halo piece={piece}/>
     <Outline piece={piece}/>
     <title>{piece.name}</title>
   </g>
+}
+
+// It adds 44 cm to a piece's width and depth, but only 32 cm to the depth of a doorway's posts.
+view Halo(piece: Piece) {
+  width = size(piece.width) + 44.0
+  depth = size(piece.depth()) + (if piece.kind.shape == :posts { 32.0 } else { 44.0 })
+
+  <rect
+    class="halo"
+    x={-width / 2.0}
+    y={-depth / 2.0}
+    width={width}
+    height={depth}
+    rx={if piece.kind.shape == :round { width } else { 16.0 }}
+  />
 }
 
 // The place where the selected actor begins, or where the selected walk ends.

@@ -1,8 +1,7 @@
 // How the floors and the scenery look from above.
 import ../drawing/paths { size }
-import ../rules/bodies { post_depth, post_width }
 import ../rules/revolve { Floor, Rims }
-import ../rules/scenery { Piece }
+import ../rules/scenery { Piece, post_width }
 import ../rules/spot { stage_radius }
 
 pub view Boards(floor: Floor, rims: Rims) {
@@ -50,19 +49,19 @@ view Turntable(inner: F64, outer: F64, ...g) {
 // A piece of scenery, about its own middle.
 pub view Outline(piece: Piece) {
   half = size(piece.width) / 2.0
-  depth = size(piece.kind.depth else piece.width)
+  depth = size(piece.depth())
 
   <g class="outline is-{piece.kind.name}">
     match piece.kind {
       :doorway => {
         <path class="threshold" d="M{-half} 0H{half}"/>
         for side in [-1, 1] {
-          (wide, deep) = (size(post_width), size(post_depth))
+          wide = size(post_width)
           <rect
             x={F64(side) * (half + wide / 2.0) - wide / 2.0}
-            y={-deep / 2.0}
+            y={-depth / 2.0}
             width={wide}
-            height={deep}
+            height={depth}
             rx="3"
           />
         }
