@@ -27,11 +27,12 @@ pub fn clear_start(cast: [Blocking], scenery: [Piece], actor: Size, move: Size) 
 
   spec moves = cast[actor].actor.moves
   claim if result is some(start) {
-    moves.has_room(move, start, moves.cues[move].length) and is_clear_from(cast[actor], move, start)
+    moves.has_room(move, start, moves.cues[move].length)
+      and start_is_walkable(cast[actor], move, start)
   }
 
   claim if result is some(start) {
-    keeps_apart_from(staging_of(cast, scenery), actor, move, start)
+    start_spares_all_pairs(staging_of(cast, scenery), actor, move, start)
   }
 
   blocking = cast[actor]
@@ -89,12 +90,14 @@ fn first_worse(
 ) -> Size? {
   proved require every it in pairings { survey.staging().has(it.pair) }
   claim if result is none {
-    every it in pairings { stays_no_worse(it, survey.staging(), actor, cue, moved) }
+    every it in pairings {
+      restaging_spares_pair(it, survey.staging(), actor, cue, moved)
+    }
   }
 
   for i, pairing in pairings {
     invariant every j in 0..i {
-      stays_no_worse(pairings[j], survey.staging(), actor, cue, moved)
+      restaging_spares_pair(pairings[j], survey.staging(), actor, cue, moved)
     }
 
     (before, after) = (pairing.contacts, survey.between(pairing.pair))
@@ -117,7 +120,7 @@ fn first_worse(
 fn clears_flags(blocking: Blocking, move: Size, start: Tick) -> Bool {
   require move < blocking.actor.moves.cues.size
   proved require blocking.actor.moves.has_room(move, start, blocking.actor.moves.cues[move].length)
-  claim if result { is_clear_from(blocking, move, start) }
+  claim if result { start_is_walkable(blocking, move, start) }
 
   limit = blocking.limit
   var moves = copy blocking.actor.moves
@@ -157,7 +160,7 @@ fn clears_flags(blocking: Blocking, move: Size, start: Tick) -> Bool {
   }
 
   prove if found.count(it => it.is_flagged) <= other_flags {
-    is_clear_with(blocking, moves, cue, start)
+    moves_are_walkable(blocking, moves, cue, start)
   }
 
   prove every other: Schedule<Move> {

@@ -11,8 +11,8 @@ proof fn pairs_suffice(
   moved: Cue<Move>,
 ) {
   require are_pairings(pairings, staging, actor), differs_only_in(changed, staging, actor)
-  require every it in pairings { stays_no_worse(it, changed, actor, cue, moved) }
-  claim keeps_apart_in(staging, changed, actor, cue, moved)
+  require every it in pairings { restaging_spares_pair(it, changed, actor, cue, moved) }
+  claim restaging_spares_all_pairs(staging, changed, actor, cue, moved)
 
   prove every before: List<Contact> {
     every it in pairings {
@@ -89,7 +89,7 @@ pub proof fn clears_the_collisions(
         cast.with_item_at(actor, after),
         changed.scene.scenery,
       ) returns has {
-    keeps_apart(had, has, actor, cue, moved) and meets_nothing_new(had, has, actor)
+    spares_all_pairs(had, has, actor, cue, moved) and meets_nothing_new(had, has, actor)
   }
 
   spec staging = staging_of(cast, work.scene.scenery)
@@ -97,5 +97,5 @@ pub proof fn clears_the_collisions(
   prove changed.scene.scenery == work.scene.scenery and changed.scene.revolve == work.scene.revolve
   prove after.actor.moves.cues == cast[actor].actor.moves.cues.with_item_at(move, moved)
   prove identical(restaged, staging.recast(actor, after.actor, after.route))
-  prove keeps_apart_in(staging, restaged, actor, cue, moved)
+  prove restaging_spares_all_pairs(staging, restaged, actor, cue, moved)
 }

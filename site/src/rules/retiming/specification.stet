@@ -2,19 +2,9 @@
 // the code that it checks.
 part of retiming
 
-// With this start, and nothing else changed, the move has no flags, the others have no more between
-// them than they had, and no move has become too fast.
-spec fn is_clear_from(blocking: Blocking, move: Size, start: Tick) -> Bool {
-  cues = blocking.actor.moves.cues
-  cue = cues.get(move) else return false
-  every moves: Schedule<Move> {
-    if moves.cues == cues.with_item_at(move, Cue { ..cue, start }) {
-      is_clear_with(blocking, moves, cue, start)
-    }
-  }
-}
-
-spec fn is_clear_with(
+// In `moves`, `cue` has been given this start. It has no flags, the other moves have no more
+// between them than they had, and no move has become too fast.
+spec fn moves_are_walkable(
   blocking: Blocking,
   moves: Schedule<Move>,
   cue: Cue<Move>,
@@ -27,6 +17,17 @@ spec fn is_clear_with(
     })
       and after.crossings.count(it => it.is_flagged) <= flags_outside(blocking, cue)
       and spoils_no_move(blocking, after)
+  }
+}
+
+// `moves_are_walkable`, where all that changes is this move's start.
+spec fn start_is_walkable(blocking: Blocking, move: Size, start: Tick) -> Bool {
+  cues = blocking.actor.moves.cues
+  cue = cues.get(move) else return false
+  every moves: Schedule<Move> {
+    if moves.cues == cues.with_item_at(move, Cue { ..cue, start }) {
+      moves_are_walkable(blocking, moves, cue, start)
+    }
   }
 }
 
@@ -45,9 +46,10 @@ spec fn flags_outside(blocking: Blocking, cue: Cue<Move>) -> Int {
   blocking.crossings.count(it => it.is_flagged and not (cue.start <= it.tick < cue.end()))
 }
 
-// These are one pair's contacts, before and after `cue` is retimed as `moved`. The walk has no
-// collision, there are no more than there were outside it, and no fewer contacts are meant.
-spec fn is_no_worse(
+// These are one pair's contacts, before and after `cue` is retimed as `moved`. The pair is spared
+// if the walk has no collision, there are no more than there were outside it, and no fewer contacts
+// are meant.
+spec fn spares_pair(
   before: [Contact],
   after: [Contact],
   actor: Size,
@@ -61,7 +63,7 @@ spec fn is_no_worse(
 }
 
 // That goes for the actor with each piece and each other actor, in the whole scene's lists.
-spec fn keeps_apart(
+spec fn spares_all_pairs(
   before: [Contact],
   after: [Contact],
   actor: Size,
@@ -70,9 +72,61 @@ spec fn keeps_apart(
 ) -> Bool {
   every pair: Pair {
     if pair.has(:actor(actor)) {
-      is_no_worse(
+      spares_pair(
         before.filter(it => it.pair == pair),
         after.filter(it => it.pair == pair),
+        actor,
+        cue,
+        moved,
+      )
+    }
+  }
+}
+
+// `spares_pair`, of the contacts that this pair has once the staging has changed.
+spec fn restaging_spares_pair(
+  pairing: Pairing,
+  changed: Staging,
+  actor: Size,
+  cue: Cue<Move>,
+  moved: Cue<Move>,
+) -> Bool {
+  every after: List<Contact> {
+    if are_contacts(after, changed) {
+      spares_pair(pairing.contacts, after.filter(it => it.pair == pairing.pair), actor, cue, moved)
+    }
+  }
+}
+
+// `spares_all_pairs`, of the contacts that two stagings have.
+spec fn restaging_spares_all_pairs(
+  staging: Staging,
+  changed: Staging,
+  actor: Size,
+  cue: Cue<Move>,
+  moved: Cue<Move>,
+) -> Bool {
+  every before: List<Contact> {
+    every after: List<Contact> {
+      if are_contacts(before, staging) and are_contacts(after, changed) {
+        spares_all_pairs(before, after, actor, cue, moved)
+      }
+    }
+  }
+}
+
+// `restaging_spares_all_pairs`, where all that changes is this move's start.
+spec fn start_spares_all_pairs(staging: Staging, actor: Size, move: Size, start: Tick) -> Bool {
+  who = staging.actors.get(actor) else return false
+  revolve = staging.routes.get(actor)?.revolve else return false
+  cue = who.moves.cues.get(move) else return false
+  moved = Cue { ..cue, start }
+  every moves: Schedule<Move> {
+    if moves.cues == who.moves.cues.with_item_at(move, moved)
+        and Route(revolve, who.opening, moves) returns route {
+      restaging_spares_all_pairs(
+        staging,
+        staging.recast(actor, Actor { ..who, moves }, route),
         actor,
         cue,
         moved,
@@ -90,55 +144,7 @@ spec fn meets_nothing_new(before: [Contact], after: [Contact], actor: Size) -> B
   }
 }
 
-spec fn keeps_apart_from(staging: Staging, actor: Size, move: Size, start: Tick) -> Bool {
-  who = staging.actors.get(actor) else return false
-  revolve = staging.routes.get(actor)?.revolve else return false
-  cue = who.moves.cues.get(move) else return false
-  moved = Cue { ..cue, start }
-  every moves: Schedule<Move> {
-    if moves.cues == who.moves.cues.with_item_at(move, moved)
-        and Route(revolve, who.opening, moves) returns route {
-      keeps_apart_in(
-        staging,
-        staging.recast(actor, Actor { ..who, moves }, route),
-        actor,
-        cue,
-        moved,
-      )
-    }
-  }
-}
-
-spec fn keeps_apart_in(
-  staging: Staging,
-  changed: Staging,
-  actor: Size,
-  cue: Cue<Move>,
-  moved: Cue<Move>,
-) -> Bool {
-  every before: List<Contact> {
-    every after: List<Contact> {
-      if are_contacts(before, staging) and are_contacts(after, changed) {
-        keeps_apart(before, after, actor, cue, moved)
-      }
-    }
-  }
-}
-
-spec fn stays_no_worse(
-  pairing: Pairing,
-  changed: Staging,
-  actor: Size,
-  cue: Cue<Move>,
-  moved: Cue<Move>,
-) -> Bool {
-  every after: List<Contact> {
-    if are_contacts(after, changed) {
-      is_no_worse(pairing.contacts, after.filter(it => it.pair == pairing.pair), actor, cue, moved)
-    }
-  }
-}
-
+// Each pair that the actor is in is here, with its true contacts.
 spec fn are_pairings(pairings: [Pairing], staging: Staging, actor: Size) -> Bool {
   (every it in pairings {
     staging.has(it.pair) and are_contacts_of(it.contacts, staging, it.pair)
