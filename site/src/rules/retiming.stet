@@ -4,7 +4,7 @@ import ./changes { Timing, Work }
 import ./contacts {
   Contact, Pair, Staging, Survey, are_contacts, are_contacts_of, lists_agree, staging_of,
 }
-import ./crossings
+import ./crossings { Limit }
 import ./pace { Gait, Stretch }
 import ./route { Move, Route }
 import ./scene { Actor }
@@ -50,11 +50,13 @@ pub fn clear_start(cast: [Blocking], scenery: [Piece], actor: Size, move: Size) 
       invariant are_pairings(pairings, staging, actor)
         and differs_only_in(survey.staging(), staging, actor)
 
-      if not (earliest <= start <= latest) or not clears_flags(blocking, move, start) { continue }
+      if not (earliest <= start <= latest) { continue }
       moved = Cue { ..cues[move], start }
       var retimed = copy blocking.actor
       _ = retimed.moves.replace(move, moved) catch _ { continue }
-      survey.recast(actor, retimed, Route(blocking.route.revolve, retimed.opening, retimed.moves))
+      route = Route(blocking.route.revolve, retimed.opening, retimed.moves)
+      if not is_walkable(blocking, move, start, retimed, route) { continue }
+      survey.recast(actor, retimed, route)
       worse = first_worse(pairings, survey, actor, cues[move], moved) else {
         proof pairs_suffice(pairings, staging, survey.staging(), actor, cues[move], moved)
 
@@ -67,6 +69,64 @@ pub fn clear_start(cast: [Blocking], scenery: [Piece], actor: Size, move: Size) 
   }
 
   none
+}
+
+// Whether a start will do as far as flags and pace go. `retimed` is the actor with that start, and
+// `route` is theirs.
+fn is_walkable(before: Blocking, move: Size, start: Tick, retimed: Actor, route: Route) -> Bool {
+  proved require is_retimed(before.actor, move, start, retimed)
+  proved require route == Route(before.route.revolve, retimed.opening, retimed.moves)
+  claim if result { start_is_walkable(before, move, start) }
+
+  // Most starts fail on a walk that they alter, which is far quicker to check than every move.
+  if has_a_flag(route, move, before.limit) or rushes_an_altered_walk(before, route) { return false }
+  after = Blocking(retimed, route.revolve, before.limit)
+  if rushes_any_move(before, after) or adds_flags(before, after, move) { return false }
+  proof checks_suffice(before, after, move, start)
+  true
+}
+
+fn has_a_flag(route: Route, move: Size, limit: Limit) -> Bool {
+  require move < route.legs.size
+
+  crossings.find_on_leg(route.revolve, route.legs[move], limit).any(it => it.is_flagged)
+}
+
+// Whether there are more flags than there were outside this move.
+fn adds_flags(before: Blocking, after: Blocking, move: Size) -> Bool {
+  require move < before.actor.moves.cues.size
+
+  after.flag_count() > before.flag_count() - before.crossings_in(move).count(it => it.is_flagged)
+}
+
+fn rushes_an_altered_walk(before: Blocking, route: Route) -> Bool {
+  for i, leg in route.legs {
+    if leg.from == leg.to or leg == before.route.legs[i] { continue }
+    steps = crossings.find_on_leg(route.revolve, leg, before.limit)
+    if becomes_too_fast(before.stretches[i], pace.stretches(route.revolve, leg, steps)) {
+      return true
+    }
+  }
+
+  false
+}
+
+fn rushes_any_move(before: Blocking, after: Blocking) -> Bool {
+  claim if not result { spoils_no_move(before, after) }
+
+  for i, stretches in after.stretches {
+    if becomes_too_fast(before.stretches[i], stretches) { return true }
+  }
+
+  false
+}
+
+fn becomes_too_fast(before: [Stretch], after: [Stretch]) -> Bool {
+  is_too_fast(after) and not is_too_fast(before)
+}
+
+fn is_too_fast(stretches: [Stretch]) -> Bool {
+  stretches.any(it => Gait.at(it.top_speed) == :impossible)
 }
 
 fn pairings_of(survey: Survey, actor: Size) -> List<Pairing> {
@@ -115,65 +175,4 @@ fn first_worse(
   }
 
   none
-}
-
-fn clears_flags(blocking: Blocking, move: Size, start: Tick) -> Bool {
-  require move < blocking.actor.moves.cues.size
-  proved require blocking.actor.moves.has_room(move, start, blocking.actor.moves.cues[move].length)
-  claim if result { start_is_walkable(blocking, move, start) }
-
-  limit = blocking.limit
-  var moves = copy blocking.actor.moves
-  moved = Cue { ..moves.cues[move], start }
-  _ = moves.replace(move, moved) catch _ { return false }
-  route = Route(blocking.route.revolve, blocking.actor.opening, moves)
-  if crossings.find_on_leg(route.revolve, route.legs[move], limit).any(it => it.is_flagged) {
-    return false
-  }
-
-  // Most starts fail on a walk that they alter, which is far quicker to check than every move.
-  for i, leg in route.legs {
-    if leg.from == leg.to or leg == blocking.route.legs[i] { continue }
-    steps = crossings.find_on_leg(route.revolve, leg, limit)
-    if becomes_too_fast(blocking.stretches[i], pace.stretches(route.revolve, leg, steps)) {
-      return false
-    }
-  }
-
-  after = Blocking(Actor { ..blocking.actor, moves: copy moves }, route.revolve, limit)
-  for i, stretches in after.stretches {
-    if becomes_too_fast(blocking.stretches[i], stretches) { return false }
-  }
-
-  other_flags = blocking.flag_count() - blocking.crossings_in(move).count(it => it.is_flagged)
-  found = after.crossings
-
-  // The leg has no flags by itself, so it has none as a part of the whole route.
-  spec cue = blocking.actor.moves.cues[move]
-  prove other_flags == flags_outside(blocking, cue)
-  prove moves.cues == blocking.actor.moves.cues.with_item_at(move, moved)
-  prove route.legs[move].start == start and route.legs[move].end == start + cue.length
-  prove every it in found {
-    if start <= it.tick < start + cue.length { not it.is_flagged }
-  } by {
-    crossings.leg_sets_the_radius(route, move, it.tick)
-  }
-
-  prove if found.count(it => it.is_flagged) <= other_flags {
-    moves_are_walkable(blocking, moves, cue, start)
-  }
-
-  prove every other: Schedule<Move> {
-    if other.cues == moves.cues { identical(other, moves) }
-  }
-
-  found.count(it => it.is_flagged) <= other_flags
-}
-
-fn becomes_too_fast(before: [Stretch], after: [Stretch]) -> Bool {
-  is_too_fast(after) and not is_too_fast(before)
-}
-
-fn is_too_fast(stretches: [Stretch]) -> Bool {
-  stretches.any(it => Gait.at(it.top_speed) == :impossible)
 }

@@ -6,7 +6,6 @@ import ../testing/drawn { DrawnCues, DrawnRevolve, DrawnScene }
 import ../testing/scenes { lamp_in_the_way }
 import ./changes { Change }
 import ./contacts { Party }
-import ./crossings { Limit }
 import ./revolve { Floor }
 import ./scene { Scene }
 import ./spot { Spot }

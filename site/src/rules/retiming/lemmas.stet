@@ -2,6 +2,31 @@
 // button.
 part of retiming
 
+// A start that passes the search's checks of flags and pace is all that `start_is_walkable` asks.
+proof fn checks_suffice(before: Blocking, after: Blocking, move: Size, start: Tick) {
+  require is_retimed(before.actor, move, start, after.actor)
+  require identical(after, Blocking(after.actor, before.route.revolve, before.limit))
+  require not has_a_flag(after.route, move, before.limit)
+  require not adds_flags(before, after, move), spoils_no_move(before, after)
+  claim start_is_walkable(before, move, start)
+
+  // The leg has no flags by itself, so it has none as a part of the whole route.
+  cue = before.actor.moves.cues[move]
+  prove after.flag_count() <= flags_outside(before, cue)
+  prove after.route.legs[move].start == start and after.route.legs[move].end == start + cue.length
+  prove every it in after.crossings {
+    if start <= it.tick < start + cue.length { not it.is_flagged }
+  } by {
+    crossings.leg_sets_the_radius(after.route, move, it.tick)
+  }
+
+  prove moves_are_walkable(before, after.actor.moves, cue, start)
+  prove every other: Schedule<Move> {
+    if other.cues == after.actor.moves.cues { identical(other, after.actor.moves) }
+  }
+}
+
+// It's enough to try the actor's own pairs, one at a time.
 proof fn pairs_suffice(
   pairings: [Pairing],
   staging: Staging,

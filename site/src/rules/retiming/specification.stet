@@ -2,6 +2,13 @@
 // the code that it checks.
 part of retiming
 
+// This move has this start, and nothing else about the actor has changed.
+spec fn is_retimed(actor: Actor, move: Size, start: Tick, retimed: Actor) -> Bool {
+  cue = actor.moves.cues.get(move) else return false
+  retimed.moves.cues == actor.moves.cues.with_item_at(move, Cue { ..cue, start })
+    and identical(retimed, Actor { ..actor, moves: retimed.moves })
+}
+
 // In `moves`, `cue` has been given this start. It has no flags, the other moves have no more
 // between them than they had, and no move has become too fast.
 spec fn moves_are_walkable(
