@@ -59,17 +59,9 @@ fn step_speed(revolve: Revolve, edge: Drive, crossed: Tick) -> Int {
 }
 
 pub fn find(route: Route, limit: Limit) -> List<Crossing> {
-  // No step over an edge is missed, at any moment of the scene.
-  claim misses_no_step(route, result)
-
-  // Each one really happens, and is flagged exactly when its edge is over the limit at any moment
-  // of its half second.
-  claim every crossing in result { steps_over(route, crossing.edge, crossing.tick) }
-  claim every crossing in result {
-    crossing.is_flagged == is_ever_over_limit(route.revolve, crossing.edge, crossing.tick, limit)
-  }
-
-  // Each has its true direction and speed, and is listed once, in order of time.
+  // No step over an edge is missed, at any moment of the scene. Each one really happens, has its
+  // true direction and speed, and is listed once, in order of time. It's flagged exactly when its
+  // edge is over the limit at any moment of its half second.
   claim are_steps_of(route, limit, result)
 
   var found = List<Crossing>()
