@@ -94,8 +94,7 @@ pub action open(scene: Scene) {
   }
 
   commit(Work { scene })
-  playback.pause()
-  playback.seek(0)
+  playback.pause_at(0)
 }
 
 pub fn undo() {

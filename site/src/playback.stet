@@ -20,6 +20,11 @@ pub fn set_tempo(wanted: Tempo) { @tempo = wanted }
 
 pub fn pause() { @is_playing = false }
 
+pub fn pause_at(wanted: Int) {
+  pause()
+  seek(wanted)
+}
+
 pub fn toggle() {
   if not @is_playing and @tick == editor.length { seek(0) }
   @is_playing = not @is_playing

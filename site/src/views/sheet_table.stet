@@ -70,8 +70,7 @@ view WholeOnPaper<T: Fields + Owned + Copy>(
 // A time that takes the previews to that moment.
 view TimeLink(tick: Int) {
   fn show() {
-    playback.pause()
-    playback.seek(tick)
+    playback.pause_at(tick)
     Window.scroll_into_view("previews")
   }
 

@@ -2,9 +2,6 @@
 .play { width: 6rem }
 .clock { font-size: 1.3rem; font-weight: 600; font-variant-numeric: tabular-nums }
 .cue-light { font-variant-numeric: tabular-nums }
-.counts { display: flex; flex-wrap: wrap; align-items: center; gap: 8px; margin-left: auto }
-button.warnings { background: #f0b34e22; color: #f5c87c }
-button:is(.flags, .collisions) { background: #ff6b6122; color: #ff9d96 }
 
 /* The lights have a fixed place, so the timeline doesn't jump as they come and go. */
 .lights { display: flex; flex: 1 1 280px; align-items: center; gap: 4px; min-width: 0; height: 28px; overflow-x: auto; scrollbar-width: none }

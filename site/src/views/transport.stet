@@ -1,10 +1,10 @@
 import icons { Icon }
 import ../editor
 import ../playback { Tempo }
-import ../rules/blocking
 import ../rules/schedule { second }
 import ../rules/turn { shape_of }
 import ../words
+import ./counts { Counts }
 
 const standby = 5 * second
 
@@ -38,7 +38,7 @@ pub view Transport() {
       }
     </div>
     <div class="lights"><CueLights/></div>
-    <div class="counts"><Warnings/><Collisions/><Flags/></div>
+    <Counts/>
   </div>
 }
 
@@ -58,68 +58,4 @@ view CueLights() {
       }
     </span>
   }
-}
-
-// Each press goes on to the next flagged step.
-view Flags() {
-  live flags = blocking.flags(editor.blockings)
-
-  fn show_next() {
-    shown = (playback.tick, editor.selection.actor_position() else 0)
-    flag = @flags.first_where(it => (it.tick, it.actor) > shown) else (@flags.first() else return)
-    playback.pause()
-    playback.seek(flag.tick)
-    editor.select(:move(flag.actor, flag.move))
-  }
-
-  if @flags.is_empty() {
-    <span class="flags status success">"No flagged steps"</span>
-  } else {
-    <button class="flags small" on.click={show_next()}>
-      <Icon name={icons.triangle_alert}/>{@flags.size.with_noun("flagged step", "flagged steps")}
-    </button>
-  }
-}
-
-// Each press goes on to the beginning of the next collision.
-view Collisions() {
-  fn show_next() {
-    // With no actor selected, one that begins at the playhead is still to come.
-    shown = (playback.tick, editor.selection.actor_position().map(it => Int(it)) else -1)
-    next = editor.collisions.first_where(it => (it.spell.start, Int(it.pair.actor)) > shown)
-    collision = next else (editor.collisions.first() else return)
-    (tick, actor) = (collision.spell.start, collision.pair.actor)
-    move = editor.actors[actor].moves.cues.find_where(cue => cue.start <= tick <= cue.end())
-    playback.pause()
-    playback.seek(tick)
-    editor.select(if move is some(position) { :move(actor, position) } else { :actor(actor) })
-  }
-
-  if editor.collisions.is_empty() { return }
-  <button class="collisions small" on.click={show_next()}>
-    <Icon name={icons.zap}/>{editor.collisions.size.with_noun("collision", "collisions")}
-  </button>
-}
-
-// Each press goes on to the next spell that someone stands on a moving edge.
-view Warnings() {
-  fn show_next() {
-    // With no actor selected, one that begins at the playhead is still to come.
-    shown = (playback.tick, if editor.selection is :actor(actor) { Int(actor) } else { -1 })
-    next = editor.warnings.first_where(it => (it.start, Int(it.actor)) > shown)
-    warning = next else (editor.warnings.first() else return)
-    playback.pause()
-    playback.seek(warning.start)
-    editor.select(:actor(warning.actor))
-  }
-
-  if editor.warnings.is_empty() { return }
-  <button
-    class="warnings small"
-    data-tip="Someone stands or holds on an edge that's over the limit"
-    on.click={show_next()}
-  >
-    <Icon name={icons.footprints}/>
-    {editor.warnings.size.with_noun("standing warning", "standing warnings")}
-  </button>
 }
