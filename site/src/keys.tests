@@ -28,6 +28,17 @@ test "a field and a button keep their own keys" {
   expect tab.is_visible("Pause")
 }
 
+test "the time's slider keeps the arrow keys as a field does, but doesn't stop a finger's drag" {
+  tab = open_scene(drill())
+  tab.press_in("Time", "right")
+  expect tab.texts(css(".clock")) == ["0:00.1"]
+  tab.press("left")
+  tab.finger_down(css(".from-stage"), 0.0, 100.0)
+  tab.finger_move(css(".from-stage"), 0.0, -100.0)
+  tab.finger_up()
+  expect place(tab, "Sam") == "translate(0 -100)"
+}
+
 test "Escape puts back what's being dragged, for good" {
   tab = open_scene(drill())
   plan = css(".from-stage")
