@@ -5,6 +5,7 @@ import widgets/dialog
 import widgets/toasts
 import ./cue_keys { CueKeys }
 import ./drawing/labels { Partner }
+import ./focus
 import ./playback
 import ./rules/additions { NoRoom }
 import ./rules/blocking { Blocking }
@@ -112,8 +113,7 @@ pub fn begin_drag(target: Selection, event: PointerEvent) -> Bool {
   if event.button != 0 or (@drag is some(drag) and drag.pointer != event.id) { return false }
 
   // A mouse has ended a field's entry by now, but a finger only does so as it finishes a tap.
-  entry = ".inspector input:not([type=checkbox]):focus"
-  if event.touch and not Window.find(entry, "type").is_empty() { return false }
+  if event.touch and focus.is_in_a_settings_field() { return false }
   select(target)
   @drag = Drag { pointer: event.id, draft: @settled }
   true

@@ -1,6 +1,8 @@
+// The page's keys: what each does, and who gets it.
 import page
 import widgets/shortcuts { Command, Listener }
 import ./editor
+import ./focus
 import ./playback
 import ./rules/changes { Timing }
 import ./rules/schedule { nearest_tenth, second, tenth }
@@ -31,16 +33,41 @@ pub const commands: List<Command<Action>> = [
 
 var listener = Listener()
 
-pub fn press(event: KeyEvent) {
-  if is_for_the_focus(event) { return }
-  chosen = @listener.press(event, commands) else return
+// A control's key is left to the browser. One that's for nobody is taken and dropped, or the
+// browser would answer Ctrl+Z by undoing the typing in some field.
+type Taker = control | nobody | page
 
-  // A slip in a menu mustn't reach the scene. The listener has to take the key even so, or the
-  // browser would answer Ctrl+Z by undoing the typing in some field.
-  if page.exists("[role=menu]") { return }
+// In a text field, the listener also passes over the keys that edit text.
+fn taker_of(event: KeyEvent) -> Taker {
+  if focus.is_worked_by(event.key) { return :control }
+
+  // A slip in a menu mustn't reach the scene.
+  if page.exists("[role=menu]") { return :nobody }
 
   // Nor must a key that's meant for a field which Undo has just taken away.
-  if chosen is :remove | :nudge(_) and page.exists("#settings-heading:focus") { return }
+  if action_of(event) is some(:remove | :nudge(_)) and focus.has_lost_its_field() { return :nobody }
+  :page
+}
+
+pub fn press(event: KeyEvent) {
+  match taker_of(event) {
+    :control => {}
+    :nobody => _ = @listener.press(event, commands)
+    :page => if @listener.press(event, commands) is some(chosen) { run(chosen) }
+  }
+}
+
+// In a field, Undo and Redo are still the page's. This takes such a key from the browser and from
+// `press`, and leaves the field to `run` it, since the field may have typing to drop instead.
+pub fn take_from_field(event: KeyEvent) -> Action? {
+  wanted = try action_of(event)
+  if wanted is not (:undo | :redo) { return none }
+  event.prevent_default()
+  event.stop_propagation()
+  wanted
+}
+
+pub fn run(chosen: Action) {
   match chosen {
     :play => playback.toggle()
     :rewind => playback.seek(0)
@@ -55,32 +82,8 @@ pub fn press(event: KeyEvent) {
   }
 }
 
-// What a key stands for, even in a field, where `press` leaves it alone.
-pub fn action_of(event: KeyEvent) -> Action? {
+// What a key stands for, wherever it's pressed.
+fn action_of(event: KeyEvent) -> Action? {
   pressed = try shortcuts.keys_of(event)
   commands.first_where(it => it.keys == pressed)?.id
-}
-
-// A control that has the focus keeps the keys that work it.
-fn is_for_the_focus(event: KeyEvent) -> Bool {
-  owners = match event.key {
-    " " => "button:focus, [type=checkbox]:focus"
-    "ArrowLeft" | "ArrowRight" if can_scroll_sideways() => return true
-    "ArrowLeft" | "ArrowRight" =>
-      "input:not([type=checkbox]):focus, [role=tab]:focus, [role=menuitem]:focus"
-    else => return false
-  }
-
-  not Window.find(owners, "id").is_empty()
-}
-
-// Whether the focus is in a box that's too narrow to show all that it holds.
-fn can_scroll_sideways() -> Bool {
-  focused = ":is(.previews, .lights, .rows):focus-within"
-  box = page.rect(focused) else return false
-  first = page.rect("{focused} > :first-child") else return false
-  last = page.rect("{focused} > :last-child") else return false
-
-  // A table comes after a marker that stays put as it scrolls, so either may be farther left.
-  last.x + last.width - min(first.x, last.x) > box.width + 1.0
 }

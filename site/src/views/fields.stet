@@ -3,6 +3,7 @@
 import icons { Icon }
 import widgets/toasts
 import ../editor
+import ../focus
 import ../keys
 import ../rules/changes { Timing }
 import ../rules/scenery { Name, longest_name }
@@ -34,21 +35,18 @@ view Entry(label: Str, shown: Text, on.enter: Text, ...input) {
     @typing = :no_typing
   }
 
+  // `shown` hasn't changed, so no redraw would put it back over the typing. Stet does that after
+  // each `change`, so this sends one, and tells `finish` not to enter it.
+  fn drop_typing() {
+    @typing = :dropped
+    Window.report_change(@id)
+  }
+
   fn press(event: KeyEvent, text: Str) {
-    wanted = keys.action_of(event) else return
-    if wanted is not (:undo | :redo) { return }
-    event.prevent_default()
-    event.stop_propagation()
-    if @typing == :pending or text != shown {
-      @typing = :dropped
-      return Window.report_change(@id)
-    }
-
-    if wanted == :undo { editor.undo() } else { editor.redo() }
-
-    // That can bring another form. If it has no such field, the focus is left on its heading.
-    Window.focus("settings-heading")
-    Window.focus(@id)
+    undo_or_redo = keys.take_from_field(event) else return
+    if @typing == :pending or text != shown { return drop_typing() }
+    keys.run(undo_or_redo)
+    focus.return_to_field(@id)
   }
 
   // With an `on.input`, a field would lose its entry to a press on a cue or a plan. Typing that
@@ -158,7 +156,7 @@ pub view MeansContactField(is_ticked: Bool) {
 // The title of what's selected, and the buttons that delete it or let it go.
 pub view Heading(title: Str) {
   <header>
-    <h2 id="settings-heading" tabindex="-1">{title}</h2>
+    <h2 id={focus.settings_heading} tabindex="-1">{title}</h2>
     <button class="ghost small" on.click={editor.apply(:remove)}>
       <Icon name={icons.trash_2}/>"Delete"
     </button>
