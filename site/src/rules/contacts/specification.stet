@@ -145,6 +145,8 @@ pub proof fn lists_agree(whole: [Contact], own: [Contact], staging: Staging, pai
   part = whole.filter(it => it.pair == pair)
   prove are_contacts_of(part, staging, pair)
   prove every it in part { own.has(it) } by { is_listed(it, own, staging) }
+
+  // It goes the other way for the same reason.
   prove every it in own { part.has(it) } by { is_listed(it, part, staging) }
 
   // They have the same contacts, and both are in order of time.
